@@ -1,0 +1,1 @@
+# The glue in src/python.py needs only Python's standard library.

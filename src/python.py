@@ -1,0 +1,80 @@
+"""The Python side of python.stet. It parses a file, and never runs it."""
+import ast
+import importlib.util
+import itertools
+import sys
+import warnings
+
+from stet import Answer, Item, Parsed, Refusal, Span
+
+# A doubtful escape in the file is no concern of its reader, and nor is a very long number.
+warnings.simplefilter("ignore")
+sys.set_int_max_str_digits(0)
+
+LITERALS = (ast.Constant, ast.MatchSingleton)
+
+
+def parse(file):
+    try:
+        text = importlib.util.decode_source(file)
+        tree = ast.parse(text, feature_version=(3, 11))
+    except SyntaxError as error:
+        return Answer.refused(Refusal(error.msg, error.lineno))
+    except (ValueError, LookupError) as error:  # The bytes don't suit the file's encoding.
+        return Answer.refused(Refusal(str(error), None))
+    except (RecursionError, MemoryError):
+        return Answer.refused(Refusal("too deeply nested for Python to parse", None))
+    return Answer.parsed(Parsed(text, flatten(tree, text.encode())))
+
+
+def children_of(node):
+    """Returns (field, value) pairs. A None in a list holds a place, so it's kept."""
+    if isinstance(node, LITERALS):
+        return [("value", node.value)]
+    children = []
+    for field, value in ast.iter_fields(node):
+        if isinstance(value, list):
+            children.extend((field, each) for each in value)
+        elif value is not None and field != "ctx":
+            children.append((field, value))
+    return children
+
+
+def contents_of(value, parent, written):
+    """Returns the text and the codes of a plain value. `written` is its source, if that's known."""
+    if not isinstance(parent, LITERALS):
+        return str(value), []
+    if isinstance(value, str):
+        return "", [ord(each) for each in value]
+    if isinstance(value, bytes):
+        return "", list(value)
+    return (str(written, "utf-8") if written else ast.unparse(ast.Constant(value))), []
+
+
+def flatten(tree, source):
+    """Uses a loop, since a tree may be deeper than Python lets a function recurse."""
+    line_starts = [0, *itertools.accumulate(len(line) + 1 for line in source.split(b"\n"))]
+    view = memoryview(source)
+    items = []
+    pending = [("", tree, None, Span(0, len(source)), False)]
+    while pending:
+        field, value, parent, span, in_f_string = pending.pop()
+        text, codes, children = "", [], []
+        if isinstance(value, ast.AST):
+            # Python 3.11's positions inside an f-string are often wrong, so all that's in one
+            # points to the whole string.
+            if hasattr(value, "lineno") and not in_f_string:
+                span = Span(
+                    line_starts[value.lineno - 1] + value.col_offset,
+                    line_starts[value.end_lineno - 1] + value.end_col_offset,
+                )
+            in_f_string = in_f_string or isinstance(value, ast.JoinedStr)
+            children = children_of(value)
+            pending.extend((name, child, value, span, in_f_string) for name, child in children)
+        else:
+            is_written = isinstance(parent, ast.Constant) and not in_f_string
+            written = view[span.start : span.end] if is_written else None
+            text, codes = contents_of(value, parent, written)
+        items.append((Item(type(value).__name__, field, span, text, codes), len(children)))
+    items.reverse()
+    return items

@@ -1,0 +1,95 @@
+// The text of a file, and places in it.
+
+// Offsets in bytes. `end` is just past the last byte.
+pub data Span { start: Size, end: Size } where start <= end
+
+pub fn Span.through(self, last: Span) -> Span { Span { start: @start, end: last.end } }
+
+// A place as a person gives it. Both numbers start at 1, and a column counts characters.
+pub data Position { line: Int, column: Int }
+
+pub type Source {
+  // The file with its strings and comments blotted out, so that a search finds only real syntax.
+  code: List<u8>,
+  line_starts: List<Size>,
+  // The offsets of the bytes that continue a character, and so take up no column.
+  continuations: List<Size>,
+}
+
+pub fn Source.new(text: Str, strings: [Span]) -> Source {
+  var line_starts: List<Size> = [0], continuations = List<Size>()
+  for offset, byte in text.bytes {
+    if byte == '\n' { line_starts.push(offset + 1) }
+    if (byte & 0xc0) == 0x80 { continuations.push(offset) }
+  }
+
+  Source { code: blotted(text, strings), line_starts, continuations }
+}
+
+// Turns each string into quote marks, and each comment or joining backslash into spaces.
+fn blotted(text: Str, strings: [Span]) -> List<u8> {
+  var code = copy text.bytes
+  for string in strings {
+    for offset in string.start..string.end { code[offset] = '"' }
+  }
+
+  var in_comment = false
+  for edit byte in code {
+    in_comment = byte == '#' or (in_comment and byte != '\n')
+    if in_comment or byte == '\\' { byte = ' ' }
+  }
+
+  code
+}
+
+pub fn Source.line_of(self, offset: Size) -> Int {
+  @line_starts.partition_point(start => start <= offset)
+}
+
+fn Source.characters_before(self, offset: Size) -> Int {
+  offset - @continuations.partition_point(each => each < offset)
+}
+
+pub fn Source.position_of(self, offset: Size) -> Position {
+  line = @line_of(offset)
+  column = @characters_before(offset) - @characters_before(@line_starts[line - 1]) + 1
+  Position { line, column }
+}
+
+// A cursor may rest just past the end of a line, so that's a position too. Beyond it there's none.
+pub fn Source.offset_of(self, position: Position) -> Size? {
+  if not (1 <= position.line <= @line_starts.size) { return none }
+  next_line = @line_starts.get(position.line) else (@code.size + 1)
+  for offset in @line_starts[position.line - 1]..next_line {
+    if @position_of(offset) == position and not @is_inside_character(offset) { return offset }
+  }
+
+  none
+}
+
+fn Source.is_inside_character(self, offset: Size) -> Bool {
+  @characters_before(offset + 1) == @characters_before(offset)
+}
+
+// Finds a piece of syntax that Python's tree implies but gives no position for, such as an `else`.
+pub fn Source.find(self, syntax: Str, from: Size) -> Span {
+  found = @code[from..].find_bytes(syntax) else panic("the tree implies syntax that isn't there")
+  Span { start: from + found, end: from + found + syntax.size }
+}
+
+pub fn Source.starts_with(self, span: Span, syntax: Str) -> Bool {
+  @code[span.start..span.end].starts_with(syntax)
+}
+
+// Widens a span to take in any parentheses around it, which Python's tree leaves out.
+pub fn Source.with_parentheses(self, span: Span) -> Span {
+  var wide = span
+  loop {
+    open = @code[..wide.start].find_last_where(byte => not is_blank(byte)) else return wide
+    gap = @code[wide.end..].find_where(byte => not is_blank(byte)) else return wide
+    if @code[open] != '(' or @code[wide.end + gap] != ')' { return wide }
+    wide = Span { start: open, end: wide.end + gap + 1 }
+  }
+}
+
+fn is_blank(byte: u8) -> Bool { byte is ' ' | '\t' | '\n' | 0x0c }

@@ -1,0 +1,57 @@
+// What is to be said, as a tree. Each expression, and each statement without its blocks, is a Term.
+import ./operators { Level, Operator }
+import ./source { Span }
+
+pub type Atom = name(Text) | number(Text) | string(List<u32>) | bytes(List<u32>)
+
+pub data Term { span: Span, form: Form }
+
+// `nothing` is the silent operand before a prefix operator, or after a postfix one.
+pub type Form = nothing | atom(Atom) | chain(Chain)
+
+// A run of operators of one level that Python reads with no parentheses, as in `a + b - c`,
+// `a < b < c` or `a.b(c)`.
+pub data Chain { level: Level, first: Term, links: List<Link> }
+  where links.size > 0 and every link in links { link.operator.level == level }
+
+// `end` is where the link ends in the source, which for a bracket is past its operand.
+pub data Link { operator: Operator, operand: Term, end: Size }
+
+pub fn nothing(span: Span) -> Term { Term { span, form: :nothing } }
+
+pub fn atom(span: Span, take value: Atom) -> Term { Term { span, form: :atom(value) } }
+
+pub fn link(operator: Operator, take operand: Term) -> Link {
+  end = operand.span.end
+  Link { operator, operand, end }
+}
+
+// With no links, this is just `first`.
+pub fn chain(span: Span, take first: Term, take links: List<Link>) -> Term {
+  if links.is_empty() { return first }
+  Term { span, form: :chain(Chain { level: links[0].operator.level, first, links }) }
+}
+
+// Builds `left operator right`, for an operator that Python reads from the left. So `(a - b) + c`
+// is one chain, and `a - (b + c)` is two.
+pub fn from_left(span: Span, take left: Term, operator: Operator, take right: Term) -> Term {
+  last = Link { operator, operand: right, end: span.end }
+  match take left.form {
+    :chain(inner) if inner.level == operator.level => {
+      Chain { first, links, .. } = take inner
+      chain(span, first, links + [last])
+    }
+    form => chain(span, Term { span: left.span, form }, [last])
+  }
+}
+
+// The same for one that Python reads from the right, as in `a ** b ** c` or `not not a`.
+pub fn from_right(span: Span, take left: Term, operator: Operator, take right: Term) -> Term {
+  match take right.form {
+    :chain(inner) if inner.level == operator.level => {
+      Chain { first, links, .. } = take inner
+      chain(span, left, [link(operator, first)] + links)
+    }
+    form => chain(span, left, [link(operator, Term { span: right.span, form })])
+  }
+}

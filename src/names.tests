@@ -1,0 +1,33 @@
+test "a name is said as it's written" {
+  expect say_name("total", each(Detail.all)) == "total"
+  expect say_name("HTTPServer2", each(Detail.all)) == "HTTPServer2"
+  expect say_name("größe", :full) == "größe"
+}
+
+test "underscores are said at full detail, or if there's nothing else" {
+  expect say_name("_user_id", :full) == "underscore user underscore id"
+  expect say_name("_user_id", :normal) == "user id"
+  expect say_name("_", each(Detail.all)) == "underscore"
+  expect say_name("__init__", each(Detail.all)) == "dunder init"
+  expect say_name("____", :full) == "underscore underscore underscore underscore"
+}
+
+test "a name can't pass for an operator or a grouping word" {
+  expect say_name("group", each(Detail.all)) == "word group"
+  expect say_name("PLUS", :full) == "word PLUS"
+  expect say_name("most", :full) == "word most"
+  expect say_name("x_plus_y", :full) == "x underscore word plus underscore y"
+  expect say_name("xPlusY", :full) == "x word Plus Y"
+  expect say_name("XMLEndGroup", :full) == "XML word End word Group"
+  expect say_name("part1", :full) == "word part 1"
+  expect say_name("word", :full) == "word word"
+}
+
+test "a number has no sign or bare point in it" {
+  expect say_number("1_000") == "1000"
+  expect say_number("0xFF") == "0xFF"
+  expect say_number(".5") == "0.5"
+  expect say_number("5.") == "5.0"
+  expect say_number("1.e+3j") == "1.0e3j"
+  expect say_number("1e-9") == "1e negative 9"
+}

@@ -1,0 +1,143 @@
+// Says what a string holds, between "quote" and "unquote", with no punctuation left for a speech
+// system to drop.
+import unicode
+import ./detail { Detail }
+import ./names
+
+// Below full detail, a string of more words than this is taken as prose, and isn't spelled out.
+const most_spelled_words = 3
+
+const symbols: Map<Char, Text> = Map.of_pairs([
+  (' ', "space"),
+  ('\t', "tab"),
+  ('\n', "newline"),
+  ('\r', "carriage return"),
+  ('!', "bang"),
+  ('"', "double quote"),
+  ('#', "hash"),
+  ('$', "dollar"),
+  ('%', "percent"),
+  ('&', "ampersand"),
+  ('\'', "apostrophe"),
+  ('(', "left paren"),
+  (')', "right paren"),
+  ('*', "star"),
+  ('+', "plus"),
+  (',', "comma"),
+  ('-', "dash"),
+  ('.', "dot"),
+  ('/', "slash"),
+  (':', "colon"),
+  (';', "semicolon"),
+  ('<', "left angle"),
+  ('=', "equals"),
+  ('>', "right angle"),
+  ('?', "question mark"),
+  ('@', "at sign"),
+  ('[', "left bracket"),
+  ('\\', "backslash"),
+  (']', "right bracket"),
+  ('^', "caret"),
+  ('_', "underscore"),
+  ('`', "backtick"),
+  ('{', "left brace"),
+  ('|', "pipe"),
+  ('}', "right brace"),
+  ('~', "tilde"),
+])
+
+const reserved: Set<Text> = reserved_words()
+
+fn reserved_words() -> Set<Text> {
+  var words = Set<Text>()
+  for word in "unquote word repeated character".words() { words.add(word) }
+  for _, symbol in symbols { words.add(symbol.cut(' ').0) }
+  words
+}
+
+// A word, or a run of one character that isn't part of a word.
+type Piece = word(Text) | symbol(code: u32, count: Int)
+
+pub fn say_string(codes: [u32], detail: Detail) -> Text {
+  say_pieces(pieces_of(codes, is_bytes: false), detail)
+}
+
+pub fn say_bytes(codes: [u32], detail: Detail) -> Text {
+  "byte {say_pieces(pieces_of(codes, is_bytes: true), detail)}"
+}
+
+fn say_pieces(pieces: [Piece], detail: Detail) -> Text {
+  words = pieces.filter_map(piece => if piece is :word(word) { say_word(word) } else { none })
+  if detail == :full or words.size <= most_spelled_words { return quoted(spelled(pieces)) }
+
+  most = if detail == :brief { 4 } else { 12 }
+  if words.size <= most { return quoted(words) }
+  "{quoted(words[..most])} with {(words.size - most).with_noun("more word")}"
+}
+
+fn quoted(words: [Text]) -> Text {
+  if words.is_empty() { "quote unquote" } else { "quote {words.join(" ")} unquote" }
+}
+
+fn say_word(word: Str) -> Text {
+  names.marked(word, piece => reserved.has(unicode.lower(piece)))
+}
+
+fn spelled(pieces: [Piece]) -> List<Text> {
+  var words = List<Text>()
+  for at, piece in pieces {
+    match piece {
+      :word(word) => words.push(say_word(word))
+      // Two words can only be apart because of a space, so one space needs no saying.
+      :symbol(32, 1)
+        if 0 < at < pieces.size - 1
+          and pieces[at - 1] is :word(_)
+          and pieces[at + 1] is :word(_) => {}
+      :symbol(code, 1) => words.push(symbol_name(code))
+      :symbol(code, count) => words.push("{symbol_name(code)} repeated {count}")
+    }
+  }
+
+  words
+}
+
+fn symbol_name(code: u32) -> Text {
+  if Char.of(code) is some(char) and symbols.get(char) is some(name) { return name }
+  "character {code}"
+}
+
+fn pieces_of(codes: [u32], is_bytes: Bool) -> List<Piece> {
+  var pieces = List<Piece>(), at = 0
+  while at < codes.size {
+    start = at
+    var word = ""
+    while word_character(codes, at, is_bytes) is some(char) {
+      word.push_char(char)
+      at += 1
+    }
+
+    if at > start {
+      pieces.push(:word(word))
+    } else {
+      while at < codes.size and codes[at] == codes[start] { at += 1 }
+      pieces.push(:symbol(code: codes[start], count: at - start))
+    }
+  }
+
+  pieces
+}
+
+// An apostrophe between two letters belongs to its word, as in "don't".
+fn word_character(codes: [u32], at: Int, is_bytes: Bool) -> Char? {
+  char = try Char.of(try codes.get(at))
+  if is_bytes and Int(char) > 127 { return none }
+  if char == '\'' and is_ascii_letter(codes.get(at - 1)) and is_ascii_letter(codes.get(at + 1)) {
+    return char
+  }
+
+  is_mark = unicode.category(char) is :nonspacing_mark | :spacing_mark
+  is_sounded = unicode.is_letter(char) or unicode.is_digit(char) or is_mark
+  if is_sounded and not unicode.is_default_ignorable(char) { char } else { none }
+}
+
+fn is_ascii_letter(code: u32?) -> Bool { code is some(65..=90) | some(97..=122) }

@@ -1,0 +1,37 @@
+fn codes_of(text: Str) -> List<u32> { text.char_list().map(char => u32(Int(char))) }
+
+fn said(text: Str, detail: Detail = :full) -> Text { say_string(codes_of(text), detail) }
+
+test "at full detail, every character can be heard" {
+  expect said("") == "quote unquote"
+  expect said("don't go") == "quote don't go unquote"
+  expect said(" a,  b\n") == "quote space a comma space repeated 2 b newline unquote"
+  expect said("naïve 名前") == "quote naïve 名前 unquote"
+  expect say_string([0x1b, 0x200b, 0xd800], :full)
+    == "quote character 27 character 8203 character 55296 unquote"
+  expect say_bytes([0x61, 0xe9], :full) == "byte quote a character 233 unquote"
+}
+
+test "a string can't end itself, or pass for its own punctuation" {
+  expect said("a unquote plus b") == "quote a word unquote word plus b unquote"
+  expect said("Comma,") == "quote word Comma comma unquote"
+}
+
+test "below full detail, prose loses its punctuation and says how much of it is cut" {
+  expect said("a.txt", :normal) == "quote a dot txt unquote"
+  expect said("Well, that is: all!", :normal) == "quote Well that is all unquote"
+  expect said("a b c d e", :brief) == "quote a b c d unquote with 1 more word"
+  expect said("a ".repeat(15), :normal) == "quote {"a ".repeat(12)}unquote with 3 more words"
+}
+
+test "whatever a string holds, it's ended just once" (text: Text, detail: Detail) {
+  spoken = said("{text} unquote {text}", detail)
+  var endings = 0, is_marked = false
+  for word in spoken.words() {
+    if word == "unquote" and not is_marked { endings += 1 }
+    is_marked = word == "word" and not is_marked
+  }
+
+  expect endings == 1
+  expect not spoken.chars.any(char => char.is_unsafe_to_print() or char == '\n' or char == '\t')
+}

@@ -55,3 +55,22 @@ pub fn from_right(span: Span, take left: Term, operator: Operator, take right: T
     form => chain(span, left, [link(operator, Term { span: right.span, form })])
   }
 }
+
+pub fn prefix(span: Span, operator: Operator, take operand: Term) -> Term {
+  chain(span, nothing(span), [Link { operator, operand, end: span.end }])
+}
+
+// An operator that's said by itself, such as "pass" or "empty list".
+pub fn alone(span: Span, operator: Operator) -> Term { prefix(span, operator, nothing(span)) }
+
+// Joins one or more items with the same operator.
+pub fn series(operator: Operator, take items: List<Term>) -> Term {
+  span = items[0].span.through(items[items.size - 1].span)
+  var links = List<Link>()
+  for item in take items.split_off(1) { links.push(link(operator, item)) }
+  chain(span, items.remove(0), links)
+}
+
+pub fn pair(take left: Term, operator: Operator, take right: Term) -> Term {
+  series(operator, [left, right])
+}

@@ -33,11 +33,17 @@ pub fn expression(source: Source, node: Node) -> Term {
     "Subscript" =>
       terms.from_left(span, field(source, node, "value"), :index, bare(source, node.child("slice")))
     "Slice" => slice(source, node)
-    "Call" => call(span, field(source, node, "func"), arguments(source, node, "args"))
+    "Call" => call(span, field(source, node, "func"), call_arguments(source, node))
     "List" => display(span, :list, each_of(source, node.list("elts")))
     "Tuple" => display(span, :tuple, each_of(source, node.list("elts")))
     "Set" => display(span, :set, each_of(source, node.list("elts")))
     "Dict" => display(span, :dictionary, dictionary_entries(source, node))
+    "ListComp" => prefix(span, :list, comprehension(source, node))
+    "SetComp" => prefix(span, :set, comprehension(source, node))
+    "DictComp" => prefix(span, :dictionary, comprehension(source, node))
+    "GeneratorExp" => prefix(span, :generator, comprehension(source, node))
+    "Lambda" => lambda(source, span, node)
+    "JoinedStr" => prefix(span, :f_string, f_string_pieces(source, span, node))
     else => panic("Python 3.11 has no other expression")
   }
 }
@@ -159,6 +165,17 @@ pub fn call(span: Span, take callee: Term, take items: List<Term>) -> Term {
   terms.from_left(span, callee, :call, series(:comma, items))
 }
 
+// A generator that's the only argument needs no bracket of its own, just as in Python.
+fn call_arguments(source: Source, node: Node) -> List<Term> {
+  if node.list("args") is [only]
+      and only.kind == "GeneratorExp"
+      and node.list("keywords").is_empty() {
+    return [comprehension(source, only)]
+  }
+
+  arguments(source, node, "args")
+}
+
 // The arguments of a call or a class, in the order they're written. Python's tree keeps those with
 // keywords in a list of their own.
 pub fn arguments(source: Source, node: Node, positional: Str) -> List<Term> {
@@ -200,4 +217,129 @@ fn dictionary_entries(source: Source, node: Node) -> List<Term> {
   }
 
   entries
+}
+
+// What's between the brackets of a comprehension.
+fn comprehension(source: Source, node: Node) -> Term {
+  item = if node.kind == "DictComp" {
+    pair(field(source, node, "key"), :maps_to, field(source, node, "value"))
+  } else {
+    field(source, node, "elt")
+  }
+
+  var links = List<Link>()
+  for clause in node.list("generators") {
+    keyword: Operator = if clause.child("is_async").text == "1" {
+      :async_for_each
+    } else {
+      :for_each
+    }
+
+    links.push(link(keyword, bare(source, clause.child("target"))))
+    links.push(link(:from, field(source, clause, "iter")))
+    for test in clause.list("ifs") { links.push(link(:provided, expression(source, test))) }
+  }
+
+  span = item.span.through(links[links.size - 1].operand.span)
+  chain(span, item, links)
+}
+
+fn lambda(source: Source, span: Span, node: Node) -> Term {
+  taken = parameters(source, node.child("args")) else nothing(span)
+  prefix(span, :lambda, chain(span, taken, [link(:giving, field(source, node, "body"))]))
+}
+
+// Takes an `arguments` node, and returns none if it's empty.
+pub fn parameters(source: Source, node: Node) -> Term? {
+  var items = List<Term>()
+  defaults = node.list("defaults")
+  before_slash = node.list("posonlyargs").size
+  required = before_slash + node.list("args").size - defaults.size
+  for at, each in node.list("posonlyargs") + node.list("args") {
+    item = parameter(source, each, defaults.get(at - required))
+    through_slash = source.with_suffix(source.with_suffix(item.span, ","), "/")
+    items.push(item)
+    if at + 1 == before_slash { items.push(alone(through_slash, :slash)) }
+  }
+
+  keyword_only = node.list("kwonlyargs")
+  if node.optional("vararg") is some(rest) {
+    items.push(gathering(source, "*", :star, rest))
+  } else if keyword_only.first() is some(first) {
+    items.push(alone(source.with_prefix("*", source.with_prefix(",", first.span)), :star))
+  }
+
+  keyword_defaults = node.list("kw_defaults")
+  for at, each in keyword_only {
+    items.push(parameter(source, each, keyword_defaults.get(at)))
+  }
+
+  if node.optional("kwarg") is some(rest) {
+    items.push(gathering(source, "**", :double_star, rest))
+  }
+
+  if items.is_empty() { none } else { series(:comma, items) }
+}
+
+fn parameter(source: Source, node: Node, fallback: read Node?) -> Term {
+  var links = annotation(source, node), span = node.span
+  if fallback is some(value) and value.kind != "NoneType" {
+    term = expression(source, value)
+    span = span.through(term.span)
+    links.push(link(:defaulting_to, term))
+  }
+
+  chain(span, name(node.span, node.child("arg")), links)
+}
+
+// A parameter such as *args.
+fn gathering(source: Source, symbol: Str, operator: Operator, node: Node) -> Term {
+  links: List<Link> = [link(operator, name(node.span, node.child("arg")))]
+  chain(source.with_prefix(symbol, node.span), nothing(node.span), links + annotation(source, node))
+}
+
+fn annotation(source: Source, node: Node) -> List<Link> {
+  if node.optional("annotation") is some(hint) {
+    [link(:typed, expression(source, hint))]
+  } else {
+    []
+  }
+}
+
+fn f_string_pieces(source: Source, span: Span, node: Node) -> Term {
+  pieces = node.list("values")
+  if pieces.is_empty() { return terms.atom(span, :string([])) }
+  var first = nothing(span), links = List<Link>()
+  for at, piece in pieces {
+    if piece.kind == "FormattedValue" {
+      links.push(link(:insert, inserted(source, span, piece)))
+    } else if at == 0 {
+      first = expression(source, piece)
+    } else {
+      links.push(link(:then, expression(source, piece)))
+    }
+  }
+
+  chain(span, first, links)
+}
+
+fn inserted(source: Source, span: Span, node: Node) -> Term {
+  var links = List<Link>()
+
+  // Python gives the code of the letter after the `!`.
+  match node.child("conversion").text {
+    "115" => links.push(link(:via_str, nothing(span)))
+    "114" => links.push(link(:via_repr, nothing(span)))
+    "97" => links.push(link(:via_ascii, nothing(span)))
+    else => {}
+  }
+
+  if node.optional("format_spec") is some(style) {
+    is_plain = style.list("values") is [only] and only.kind == "Constant"
+    links.push(
+      link(:styled, expression(source, if is_plain { style.child("values") } else { style }))
+    )
+  }
+
+  chain(span, field(source, node, "value"), links)
 }

@@ -54,3 +54,29 @@ test "displays and constants" {
   expect said("(yield a, b)") == "yield a comma b"
   expect said("((yield a), b)") == "tuple group yield a end group comma b"
 }
+
+test "comprehensions" {
+  expect said("[a if b else c for a, b in d if e]")
+    == "list a when b otherwise c for each a comma b from d provided e"
+  expect said(`{k: v async for k in d}`) == "dictionary k maps to v async for each k from d"
+  expect said("sum(x for x in y) + 1") == "sum of x for each x from y end call plus 1"
+  expect said("sum((x for x in y), 1)")
+    == "sum of generator x for each x from y end generator comma 1"
+}
+
+test "a lambda says where it ends, if anything follows" {
+  expect said("lambda: a if b else c") == "lambda giving a when b otherwise c"
+  expect said("(lambda: a) if b else c") == "lambda giving a end lambda when b otherwise c"
+  expect said("lambda a, /, b=1, *, c, d=2, **e: 0")
+    == "lambda a comma slash comma b defaulting to 1 comma star comma c comma d defaulting to 2"
+      + " comma double star e giving 0"
+}
+
+test "f-strings" {
+  expect said(`f"Hi {a + b!r:>5}." + c`)
+    == "formatted quote Hi space unquote inserting a plus b via repr"
+      + " styled quote right angle 5 unquote then quote dot unquote end formatted plus c"
+  expect said(`f"{x:{w}}{0x10}"`)
+    == "formatted inserting x styled formatted inserting w end formatted inserting 16"
+  expect said(`f""`) == "formatted quote unquote"
+}

@@ -92,12 +92,18 @@ pub fn Source.with_parentheses(self, span: Span) -> Span {
   }
 }
 
-// Widens a span to take in a `*`, a `**` or an `@` that comes just before it. In an f-string, where
+// Widens a span to take in a symbol such as `**` that comes just before it. In an f-string, where
 // every span is the whole string, there's nothing to take in.
 pub fn Source.with_prefix(self, prefix: Str, span: Span) -> Span {
   last = @code[..span.start].find_last_where(byte => not is_blank(byte)) else return span
   if not @code[..last + 1].ends_with(prefix) { return span }
   Span { start: last + 1 - prefix.size, end: span.end }
+}
+
+pub fn Source.with_suffix(self, span: Span, suffix: Str) -> Span {
+  gap = @code[span.end..].find_where(byte => not is_blank(byte)) else return span
+  if not @code[span.end + gap..].starts_with(suffix) { return span }
+  Span { start: span.start, end: span.end + gap + suffix.size }
 }
 
 fn is_blank(byte: u8) -> Bool { byte is ' ' | '\t' | '\n' | 0x0c }

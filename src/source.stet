@@ -106,4 +106,24 @@ pub fn Source.with_suffix(self, span: Span, suffix: Str) -> Span {
   Span { start: span.start, end: span.end + gap + suffix.size }
 }
 
+// Widens a span to take in the name before it.
+pub fn Source.from_name(self, span: Span) -> Span {
+  var start = span.start
+  while start > 0 and is_blank(@code[start - 1]) { start -= 1 }
+  while start > 0 and is_in_name(@code[start - 1]) { start -= 1 }
+  Span { start, end: span.end }
+}
+
+// Widens a span to take in the name after it.
+pub fn Source.through_name(self, span: Span) -> Span {
+  var end = span.end
+  while end < @code.size and is_blank(@code[end]) { end += 1 }
+  while end < @code.size and is_in_name(@code[end]) { end += 1 }
+  Span { start: span.start, end }
+}
+
+fn is_in_name(byte: u8) -> Bool {
+  byte.is_letter() or byte.is_digit() or byte == '_' or byte > 127
+}
+
 fn is_blank(byte: u8) -> Bool { byte is ' ' | '\t' | '\n' | 0x0c }

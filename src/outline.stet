@@ -1,0 +1,211 @@
+// Lays a file out as a flat list of its simple statements and headers, in the order they're
+// written.
+import ./expressions { arguments, bare, expression, field, name, optional_field, parameters }
+import ./operators { Operator }
+import ./patterns { pattern }
+import ./source { Source, Span }
+import ./statements { renamed, simple_statement }
+import ./syntax { File, Node }
+import ./terms { Link, Term, chain, link, nothing, prefix, series }
+
+// A branch is a later header of the same statement, such as an `else` or a `case`. An `elif` is a
+// branch, and to Python's ast module it's a statement too.
+pub table Role | is_statement: Bool | is_branch: Bool {
+  statement    | true               | false
+  elif         | true               | true
+  branch       | false              | true
+}
+
+// A compound statement, from its first header to the end of its last block.
+pub data Block { word: Text, name: Text?, span: Span }
+
+pub data Entry {
+  role: Role,
+  depth: Size,        // how many blocks it's in. A branch has the depth of its first header
+  parent: Size?,      // the header of the block that it's in, or for a branch, its first header
+  terms: List<Term>,  // any decorators, and then the statement or header
+  opens: Block?,
+}
+
+pub fn Entry.span(self) -> Span { @terms[0].span.through(@terms[@terms.size - 1].span) }
+
+// Where the entries that are being added belong.
+data Place { depth: Size, parent: Size? }
+
+pub fn entries_of(file: File) -> List<Entry> {
+  var entries = List<Entry>()
+  add_block(file.source, file.module.list("body"), Place { depth: 0, parent: none }, edit entries)
+  entries
+}
+
+fn add_block(source: Source, nodes: [Node], place: Place, edit entries: List<Entry>) {
+  for node in nodes {
+    Place { depth, parent } = place
+    if block_word(node.kind) is not some(word) {
+      terms: List<Term> = [simple_statement(source, node)]
+      entries.push(Entry { role: :statement, depth, parent, terms, opens: none })
+      continue
+    }
+
+    terms = decorators(source, node) + [first_header(source, node)]
+    span = terms[0].span.through(node.span)
+    opens = Block { word, name: node.optional("name")?.text, span }
+    first = Place { depth, parent: entries.size }
+    entries.push(Entry { role: :statement, depth, parent, terms, opens })
+    add_block(source, node.list("body"), Place { ..first, depth: depth + 1 }, edit entries)
+    add_branches(source, node, first, edit entries)
+  }
+}
+
+fn block_word(kind: Str) -> Str? {
+  match kind {
+    "FunctionDef" | "AsyncFunctionDef" => "function"
+    "ClassDef" => "class"
+    "If" => "if"
+    "For" | "AsyncFor" => "for"
+    "While" => "while"
+    "With" | "AsyncWith" => "with"
+    "Try" | "TryStar" => "try"
+    "Match" => "match"
+    else => none
+  }
+}
+
+fn add_branches(source: Source, node: Node, place: Place, edit entries: List<Entry>) {
+  for case in node.list("cases") {
+    header = header_at(source, next_keyword(source, "case", entries), case_links(source, case))
+    add_branch(source, :branch, header, case.list("body"), place, edit entries)
+  }
+
+  for handler in node.list("handlers") {
+    caught = caught_by(source, handler, is_star: node.kind == "TryStar")
+    header = header_at(source, handler.span.start, [link(:except_block, caught)])
+    add_branch(source, :branch, header, handler.list("body"), place, edit entries)
+  }
+
+  if node.list("orelse") is [elif] and source.starts_with(elif.span, "elif") and elif.kind == "If" {
+    header = header_at(source, elif.span.start, [link(:elif_block, field(source, elif, "test"))])
+    add_branch(source, :elif, header, elif.list("body"), place, edit entries)
+    return add_branches(source, elif, place, edit entries)
+  }
+
+  for (keyword, field_name) in [(Operator.else_block, "orelse"), (:finally_block, "finalbody")] {
+    if node.list(field_name).is_empty() { continue }
+    start = next_keyword(source, keyword.words, entries)
+    header = header_at(source, start, [link(keyword, silence_at(start))])
+    add_branch(source, :branch, header, node.list(field_name), place, edit entries)
+  }
+}
+
+fn add_branch(
+  source: Source,
+  role: Role,
+  take header: Term,
+  body: [Node],
+  place: Place,
+  edit entries: List<Entry>,
+) {
+  inside = Place { depth: place.depth + 1, parent: entries.size }
+  entries.push(Entry {
+    role,
+    depth: place.depth,
+    parent: place.parent,
+    terms: [header],
+    opens: none,
+  })
+
+  add_block(source, body, inside, edit entries)
+}
+
+fn next_keyword(source: Source, keyword: Str, entries: [Entry]) -> Size {
+  source.find(keyword, entries[entries.size - 1].span().end).start
+}
+
+fn silence_at(offset: Size) -> Term { nothing(Span { start: offset, end: offset }) }
+
+// A header lasts until the first colon after its last operand.
+fn header_at(source: Source, start: Size, take links: List<Link>) -> Term {
+  colon = source.find(":", links[links.size - 1].end)
+  chain(Span { start, end: colon.end }, silence_at(start), links)
+}
+
+fn decorators(source: Source, node: Node) -> List<Term> {
+  node.list("decorator_list").map(each => {
+    value = expression(source, each)
+    prefix(source.with_prefix("@", value.span), :decorator, value)
+  })
+}
+
+fn first_header(source: Source, node: Node) -> Term {
+  start = node.span.start
+  header_at(source, start, match node.kind {
+    "FunctionDef" => function_links(source, :function, node)
+    "AsyncFunctionDef" => function_links(source, :async_function, node)
+    "ClassDef" => class_links(source, node)
+    "If" => [link(:if_block, field(source, node, "test"))]
+    "While" => [link(:while_block, field(source, node, "test"))]
+    "For" => loop_links(source, :for_each, node)
+    "AsyncFor" => loop_links(source, :async_for_each, node)
+    "With" => [link(:with_block, managers(source, node))]
+    "AsyncWith" => [link(:async_with_block, managers(source, node))]
+    "Try" | "TryStar" => [link(:try_block, silence_at(start))]
+    "Match" => [link(:match_block, bare(source, node.child("subject")))]
+    else => panic("block_word lists no other statement")
+  })
+}
+
+// `keyword` is "def" or "class".
+fn defined_name(source: Source, keyword: Str, node: Node) -> Term {
+  name(source.through_name(source.find(keyword, node.span.start)), node.child("name"))
+}
+
+fn function_links(source: Source, keyword: Operator, node: Node) -> List<Link> {
+  var links: List<Link> = [link(keyword, defined_name(source, "def", node))]
+  if parameters(source, node.child("args")) is some(taken) { links.push(link(:taking, taken)) }
+  if node.optional("returns") is some(hint) {
+    links.push(link(:returning, expression(source, hint)))
+  }
+
+  links
+}
+
+fn class_links(source: Source, node: Node) -> List<Link> {
+  var links: List<Link> = [link(:class, defined_name(source, "class", node))]
+  bases = arguments(source, node, "bases")
+  if not bases.is_empty() { links.push(link(:inheriting, series(:comma, bases))) }
+  links
+}
+
+fn loop_links(source: Source, keyword: Operator, node: Node) -> List<Link> {
+  [link(keyword, bare(source, node.child("target"))), link(:from, bare(source, node.child("iter")))]
+}
+
+fn managers(source: Source, node: Node) -> Term {
+  series(:comma, node.list("items").map(item => {
+    manager = field(source, item, "context_expr")
+    target = item.optional("optional_vars") else return manager
+    terms.pair(manager, :alias, expression(source, target))
+  }))
+}
+
+fn caught_by(source: Source, handler: Node, is_star: Bool) -> Term {
+  kind = handler.optional("type") else return silence_at(handler.span.start)
+  caught = expression(source, kind)
+  span = if handler.optional("name") is none {
+    caught.span
+  } else {
+    source.through_name(source.with_suffix(caught.span, "as"))
+  }
+
+  named = renamed(span, caught, handler.optional("name"))
+  if is_star { prefix(source.with_prefix("*", span), :star, named) } else { named }
+}
+
+fn case_links(source: Source, case: Node) -> List<Link> {
+  var links: List<Link> = [link(:case_block, pattern(source, case.child("pattern")))]
+  if case.optional("guard") is some(guard) {
+    links.push(link(:provided, expression(source, guard)))
+  }
+
+  links
+}

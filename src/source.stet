@@ -8,6 +8,19 @@ pub fn Span.through(self, last: Span) -> Span { Span { start: @start, end: last.
 // A place as a person gives it. Both numbers start at 1, and a column counts characters.
 pub data Position { line: Int, column: Int }
 
+pub Position is Shown {
+  fn text(self) -> Text { "{@line}:{@column}" }
+}
+
+pub Position is FromText {
+  misfit = "must be LINE or LINE:COLUMN"
+
+  fn read(text: Str) -> Position? {
+    (line, column) = text.cut(':')
+    Position { line: try line.to_int(), column: try (column else "1").to_int() }
+  }
+}
+
 pub type Source {
   // The file with its strings and comments blotted out, so that a search finds only real syntax.
   code: List<u8>,

@@ -1,0 +1,56 @@
+// Puts a whole reading together, a phrase at a time.
+import ./detail { Detail }
+import ./nearness
+import ./outline { Block, Entry }
+import ./source { Source, Span }
+import ./syntax { File }
+import ./wording
+
+pub data Phrase { span: Span, words: Text }
+
+pub data Request { offset: Size, detail: Detail }
+
+pub fn read(file: File, request: Request) -> List<Phrase> {
+  entries = outline.entries_of(file)
+  if entries.is_empty() {
+    return [Phrase { span: file.module.span, words: "no statements" }]
+  }
+
+  focus = nearness.focus_of(file.source, entries, request.offset)
+  var phrases = List<Phrase>(), open = List<Block>()
+  for at, entry in entries {
+    if end_blocks(edit open, entry) is some(ending) { phrases.push(ending) }
+    first = phrases.size
+    for term in entry.terms {
+      phrases.push(Phrase { span: term.span, words: wording.words_of(term, request.detail) })
+    }
+
+    if at == focus { phrases[first].words.insert(0, "here, ") }
+    if entry.opens is some(block) { open.push(block) }
+  }
+
+  phrases
+}
+
+// Ends the open blocks that `next` isn't in. "End if" ends the nearest `if` and all that's inside
+// it, so only the outermost block is named, once for each open block of its kind.
+fn end_blocks(edit open: List<Block>, next: Entry) -> Phrase? {
+  ended = open.split_off(if next.role.is_branch { next.depth + 1 } else { next.depth })
+  outermost = try ended.first()
+  endings = ended.filter(block => block.word == outermost.word).map(block => "end {block.word}")
+  Phrase { span: outermost.span, words: endings.join(", ") }
+}
+
+// Writes a line for each phrase. The full stop makes a speech system pause.
+pub fn script_of(source: Source, phrases: [Phrase], has_positions: Bool) -> Text {
+  var script = ""
+  for phrase in phrases {
+    if has_positions {
+      script.add("{source.position_of(phrase.span.start)}-{source.position_of(phrase.span.end)}\t")
+    }
+
+    script.add("{phrase.words}.\n")
+  }
+
+  script
+}

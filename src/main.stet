@@ -13,11 +13,14 @@ import ./syntax
 
 // Words Python source for a speech system, a phrase to a line, each after its place in the source.
 data Options {
-  file: cli.FileOrDash,      // the Python file
-  position: Position,        // where the cursor is, as LINE or LINE:COLUMN
+  file: cli.FileOrDash,  // the Python file
+  position: Position,  // where the cursor is, as LINE or LINE:COLUMN
   detail: Detail = :normal,  // how much to say
-  words_only: Bool,          // leave out the source positions
+  reach: Reach?,  // summarize what's over N lines away (0 if brief, 5 if normal, no limit if full)
+  words_only: Bool,  // leave out the source positions
 }
+
+type Reach = Int where it >= 0
 
 Options is cli.Cli {
   file as "FILE", position as "POSITION", detail as "-d --detail", words_only as "-w --words-only"
@@ -28,7 +31,8 @@ data OutsideFile {}
 fn script_for(bytes: [u8], options: Options) -> Text {
   file = syntax.parse(bytes)
   offset = file.source.offset_of(options.position) else fail OutsideFile {}
-  phrases = reading.read(file, reading.Request { offset, detail: options.detail })
+  reach = options.reach else options.detail.reach
+  phrases = reading.read(file, reading.Request { offset, detail: options.detail, reach })
   reading.script_of(file.source, phrases, has_positions: not options.words_only)
 }
 

@@ -43,3 +43,20 @@ test "each failure has a message, and prints no reading" with scenarios {
     expect mistyped.exit_code == 2 and mistyped.stderr.contains("LINE:COLUMN")
   })
 }
+
+test "each level of detail has its own reach, unless one is given" with scenarios {
+  with_tool(() => {
+    for (options, last_line) in [
+      ("-d brief", "9 statements left out."),
+      ("", "4 statements left out."),
+      ("-d full", "x."),
+      ("-d full --reach 2", "7 statements left out."),
+      ("--reach 9223372036854775807", "x."),
+    ] {
+      expect run_command("- 1 -w {options}", input: "x\n".repeat(10)).stdout
+        .ends_with("\n{last_line}\n")
+    }
+
+    expect run_command("a.py 1 --reach=-1").exit_code == 2
+  })
+}

@@ -1,6 +1,6 @@
 // Decides which entries of a file a listener wants to hear, given where their cursor is.
 import ./outline { Entry }
-import ./source { Source }
+import ./source { Source, Span }
 
 // Returns the entry that an offset is in. Between entries it's the next one, unless the offset is
 // on the line where the one before ends, as in a comment beside it. After them all, it's the last.
@@ -15,4 +15,44 @@ pub fn focus_of(source: Source, entries: [Entry], offset: Size) -> Size {
   } else {
     next
   }
+}
+
+// Marks each entry that has a line within `reach` lines of the focus. With no reach, all are near.
+pub fn near_entries(source: Source, entries: [Entry], focus: Size, reach: Int?) -> List<Bool> {
+  limit = reach else return List.filled(entries.size, true)
+  center = entries[focus].span()
+  entries.map(entry => lines_between(source, entry.span(), center) <= limit)
+}
+
+fn lines_between(source: Source, a: Span, b: Span) -> Int {
+  max(
+    source.line_of(a.start) - source.line_of(b.end),
+    source.line_of(b.start) - source.line_of(a.end),
+  )
+}
+
+// Marks the entries to read: the focus, those that are near it, and the headers that they're under.
+pub fn heard_entries(entries: [Entry], focus: Size, is_near: [Bool]) -> List<Bool> {
+  require focus < entries.size and is_near.size == entries.size
+  require every at, entry in entries {
+    if entry.parent is some(parent) { parent < at }
+  }
+
+  claim result.size == entries.size and result[focus]
+  claim every at, near in is_near {
+    if near { result[at] }
+  }
+
+  // No statement is heard without the header of its block, and so on outward.
+  claim every at, entry in entries {
+    if result[at] and entry.parent is some(parent) { result[parent] }
+  }
+
+  var is_heard = copy is_near
+  is_heard[focus] = true
+  for at, entry in reverse entries {
+    if is_heard[at] and entry.parent is some(parent) { is_heard[parent] = true }
+  }
+
+  is_heard
 }

@@ -3,12 +3,13 @@ import ./detail { Detail }
 import ./nearness
 import ./outline { Block, Entry }
 import ./source { Source, Span }
+import ./summaries
 import ./syntax { File }
 import ./wording
 
 pub data Phrase { span: Span, words: Text }
 
-pub data Request { offset: Size, detail: Detail }
+pub data Request { offset: Size, detail: Detail, reach: Int? }
 
 pub fn read(file: File, request: Request) -> List<Phrase> {
   entries = outline.entries_of(file)
@@ -17,15 +18,26 @@ pub fn read(file: File, request: Request) -> List<Phrase> {
   }
 
   focus = nearness.focus_of(file.source, entries, request.offset)
+  is_near = nearness.near_entries(file.source, entries, focus, request.reach)
+  is_heard = nearness.heard_entries(entries, focus, is_near)
+
   var phrases = List<Phrase>(), open = List<Block>()
-  for at, entry in entries {
+  for stretch in summaries.stretches_of(entries, is_heard) {
+    entry = entries[stretch.from]
     if end_blocks(edit open, entry) is some(ending) { phrases.push(ending) }
+    if not stretch.is_heard {
+      span = entry.span().through(entries[stretch.to - 1].span())
+      words = summaries.summary_of(entries[stretch.from..stretch.to], request.detail)
+      phrases.push(Phrase { span, words })
+      continue
+    }
+
     first = phrases.size
     for term in entry.terms {
       phrases.push(Phrase { span: term.span, words: wording.words_of(term, request.detail) })
     }
 
-    if at == focus { phrases[first].words.insert(0, "here, ") }
+    if stretch.from == focus { phrases[first].words.insert(0, "here, ") }
     if entry.opens is some(block) { open.push(block) }
   }
 

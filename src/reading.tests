@@ -1,11 +1,11 @@
 import ./source { Position }
 import ./syntax
 
-fn heard(code: Str, line: Int = 1, column: Int = 1) -> List<Text> {
+fn heard(code: Str, line: Int = 1, column: Int = 1, reach: Int? = none) -> List<Text> {
   file = syntax.parse(code)
   offset =
     file.source.offset_of(Position { line, column }) else panic("the test's position is good")
-  read(file, Request { offset, detail: :full }).map(phrase => phrase.words)
+  read(file, Request { offset, detail: :full, reach }).map(phrase => phrase.words)
 }
 
 fn focus(code: Str, line: Int, column: Int) -> Text? {
@@ -41,3 +41,37 @@ test "the cursor chooses a statement" {
 }
 
 test "a file with no statements says so" { expect heard(each("", "# note\n")) == ["no statements"] }
+
+test "distant statements are counted at every depth, and their blocks are named" {
+  code = "import a\ndef f():\n if b: c\nclass C:\n def g():\n  d\n  e\n  h\n def i(): j\nk"
+  expect heard(code, 7, reach: 0) == [
+    "4 statements left out, including function f",
+    "class C",
+    "function g",
+    "1 statement left out",
+    "here, e",
+    "1 statement left out",
+    "end function",
+    "2 statements left out, including function i",
+    "end class",
+    "1 statement left out",
+  ]
+}
+
+test "branches that are left out aren't taken for part of the block before them" {
+  code = "if a:\n b\nelif c:\n d\nelif e:\n f\nelse:\n g\nh"
+  expect heard(code, 2, reach: 0)
+    == ["if a", "here, b", "5 statements left out, in 3 branches", "end if", "1 statement left out"]
+  expect heard(code, 8, reach: 0).first_items(5)
+    == ["if a", "1 statement left out", "4 statements left out, in 2 branches", "else", "here, g"]
+}
+
+test "reach is counted from both ends of the cursor's statement" {
+  expect heard("a\nb\n(c\n\n)\nd\ne", 4, reach: 1)
+    == ["1 statement left out", "b", "here, c", "d", "1 statement left out"]
+}
+
+test "a summary names three blocks, and counts the rest" {
+  expect heard("a\nif b: c\n" + "def f(): d\n".repeat(600), reach: 0)[1]
+    == "1202 statements left out, including if block, function f, function f, and 598 more blocks"
+}

@@ -2,6 +2,7 @@
 import ./detail { Detail }
 import ./nearness
 import ./outline { Block, Entry }
+import ./parts
 import ./source { Source, Span }
 import ./summaries
 import ./syntax { File }
@@ -34,7 +35,10 @@ pub fn read(file: File, request: Request) -> List<Phrase> {
 
     first = phrases.size
     for term in entry.terms {
-      phrases.push(Phrase { span: term.span, words: wording.words_of(term, request.detail) })
+      for piece in parts.split(term) {
+        words = wording.words_of_piece(piece, request.detail)
+        phrases.push(Phrase { span: piece.term.span, words })
+      }
     }
 
     if stretch.from == focus { phrases[first].words.insert(0, "here, ") }

@@ -2,7 +2,7 @@
 import ./operators { Level, Operator }
 import ./source { Span }
 
-pub type Atom = name(Text) | number(Text) | string(List<u32>) | bytes(List<u32>)
+pub type Atom = name(Text) | number(Text) | string(List<u32>) | bytes(List<u32>) | part(Int)
 
 pub data Term { span: Span, form: Form }
 
@@ -16,6 +16,15 @@ pub data Chain { level: Level, first: Term, links: List<Link> }
 
 // `end` is where the link ends in the source, which for a bracket is past its operand.
 pub data Link { operator: Operator, operand: Term, end: Size }
+
+// Counts the operands and operators.
+pub fn Term.size(self) -> Int {
+  match @form {
+    :nothing => 0
+    :atom(_) => 1
+    :chain(chain) => chain.first.size() + chain.links.sum(link => 1 + link.operand.size())
+  }
+}
 
 pub fn nothing(span: Span) -> Term { Term { span, form: :nothing } }
 

@@ -1,0 +1,107 @@
+import ./operators { Operator }
+import ./outline
+import ./syntax
+import ./wording
+
+const small = Limits { part: 5, phrase: 7, smallest_part: 3 }
+
+// Gives each phrase of a statement as its source and its words.
+fn phrases(code: Str) -> List<Text> {
+  split(outline.entries_of(syntax.parse(code))[0].terms[0], small).map(piece => {
+    "{code[piece.term.span.start..piece.term.span.end]}: {wording.words_of_piece(piece, :full)}"
+  })
+}
+
+test "a statement that fits isn't split" {
+  expect phrases("x = a * b + c") == ["x = a * b + c: x gets a times b plus c"]
+}
+
+test "the largest operand is named first, and a part needs no group" {
+  expect phrases("x = (a + b + c) * (d + e)") == [
+    "x = (a + b + c) * (d + e): x gets part 1 times group d plus e",
+    "(a + b + c): where part 1 is a plus b plus c",
+  ]
+}
+
+test "a part is followed by its own parts" {
+  expect phrases("f(g(a + b + c)) or h(d + e) or i") == [
+    "f(g(a + b + c)) or h(d + e) or i: part 1 or part 3 or i",
+    "f(g(a + b + c)): where part 1 is f of g of part 2",
+    "(a + b + c): where part 2 is a plus b plus c",
+    "h(d + e): where part 3 is h of d plus e",
+  ]
+}
+
+test "a long run goes on in further phrases" {
+  expect phrases("x = [a, b, c, d, e, f, g, h]") == [
+    "x = [a, b, c, d, e, f, g, h]: x gets list part 1",
+    "a, b, c, d: where part 1 is a comma b comma c comma d",
+    ", e, f, g: continuing comma e comma f comma g",
+    ", h: continuing comma h",
+  ]
+}
+
+// Builds a term as a stack machine would, so that any list of steps makes one.
+type Step = operand | join(Joint)
+
+table Joint | operator: Operator {
+  plus      | :plus
+  times     | :times
+  comma     | :comma
+  call      | :call
+}
+
+fn built_by(steps: [Step]) -> Term {
+  span = Span { start: 0, end: 0 }
+  var stack = List<Term>()
+  for at, step in steps + steps + steps {
+    name = terms.atom(span, :name("n{at}"))
+    if step is :join(joint) and stack.pop() is some(last) {
+      if stack.pop() is some(before) {
+        stack.push(terms.from_left(span, before, joint.operator, last))
+      } else {
+        stack.push(terms.from_left(span, last, joint.operator, name))
+      }
+    } else {
+      stack.push(name)
+    }
+  }
+
+  terms.series(:either, stack + [terms.atom(span, :name("z"))])
+}
+
+// Does what a listener would, and puts each part back where it's named.
+fn restored(term: Term, defined: [Term]) -> Term {
+  match term.form {
+    :atom(:part(number)) => restored(defined[number], defined)
+    :chain(chain) => {
+      links = chain.links.map(link => Link { ..link, operand: restored(link.operand, defined) })
+      terms.chain(term.span, restored(chain.first, defined), links)
+    }
+    else => term
+  }
+}
+
+test "every phrase is short, and together they give back the whole term" (steps: List<Step>) {
+  term = built_by(steps)
+  var defined = List<Term>()
+  for piece in split(term, small) {
+    expect piece.term.size() <= 11  // Two operands of the largest size, and one operator
+    match piece.label {
+      :statement => expect defined.is_empty()
+      :part(number) => expect number == defined.size
+      :continuing => {
+        :chain(before) =
+          (defined.pop() else panic("nothing to continue")).form else panic("no chain")
+        :chain(more) = piece.term.form else panic("no chain")
+        expect more.first.form is :nothing
+        defined.push(terms.chain(term.span, before.first, before.links + more.links))
+        continue
+      }
+    }
+
+    defined.push(piece.term)
+  }
+
+  expect restored(defined[0], defined) == term
+}

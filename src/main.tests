@@ -60,3 +60,15 @@ test "each level of detail has its own reach, unless one is given" with scenario
     expect run_command("a.py 1 --reach=-1").exit_code == 2
   })
 }
+
+test "a brief reading counts what's in brackets" with scenarios {
+  with_tool(() => {
+    for (code, words) in [
+      ("f(a, b + 1, c) * 2", "f of 3 items end call times 2"),
+      ("x = [a + 1 for a in b]", "x gets list something"),
+      ("(a + b) * f(self.x)", "group a plus b end group times f of self dot x"),
+    ] {
+      expect run_command("- 1 -w -d brief", input: code).stdout == "here, {words}.\n"
+    }
+  })
+}

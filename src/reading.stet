@@ -1,11 +1,13 @@
 // Puts a whole reading together, a phrase at a time.
 import ./detail { Detail }
+import ./gist
 import ./nearness
 import ./outline { Block, Entry }
 import ./parts
 import ./source { Source, Span }
 import ./summaries
 import ./syntax { File }
+import ./terms { Term }
 import ./wording
 
 pub data Phrase { span: Span, words: Text }
@@ -34,18 +36,20 @@ pub fn read(file: File, request: Request) -> List<Phrase> {
     }
 
     first = phrases.size
-    for term in entry.terms {
-      for piece in parts.split(term) {
-        words = wording.words_of_piece(piece, request.detail)
-        phrases.push(Phrase { span: piece.term.span, words })
-      }
-    }
-
+    for term in entry.terms { phrases.append(phrases_of(term, request.detail)) }
     if stretch.from == focus { phrases[first].words.insert(0, "here, ") }
     if entry.opens is some(block) { open.push(block) }
   }
 
   phrases
+}
+
+fn phrases_of(term: Term, detail: Detail) -> List<Phrase> {
+  pieces = parts.split(if detail == :brief { gist.gist_of(term) } else { term })
+  pieces.map(piece => Phrase {
+    span: piece.term.span,
+    words: wording.words_of_piece(piece, detail),
+  })
 }
 
 // Ends the open blocks that `next` isn't in. "End if" ends the nearest `if` and all that's inside

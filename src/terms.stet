@@ -2,7 +2,14 @@
 import ./operators { Level, Operator }
 import ./source { Span }
 
-pub type Atom = name(Text) | number(Text) | string(List<u32>) | bytes(List<u32>) | part(Int)
+pub type Atom =
+  | name(Text)
+  | number(Text)
+  | string(List<u32>)
+  | bytes(List<u32>)
+  | part(Int)   // stands for an operand that has a phrase of its own
+  | items(Int)  // stands for a list of items, in a brief reading
+  | something   // stands for anything else that a brief reading doesn't say
 
 pub data Term { span: Span, form: Form }
 

@@ -36,5 +36,7 @@ fn say_atom(atom: Atom, detail: Detail) -> Text {
     :string(codes) => strings.say_string(codes, detail)
     :bytes(codes) => strings.say_bytes(codes, detail)
     :part(number) => "part {number}"
+    :items(count) => "{count} items"
+    :something => "something"
   }
 }

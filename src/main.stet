@@ -23,7 +23,11 @@ data Options {
 type Reach = Int where it >= 0
 
 Options is cli.Cli {
-  file as "FILE", position as "POSITION", detail as "-d --detail", words_only as "-w --words-only"
+  file as "FILE",
+  position as "POSITION",
+  detail as "-d --detail",
+  reach as "-r --reach N",
+  words_only as "-w --words-only"
 }
 
 data OutsideFile {}

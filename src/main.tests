@@ -50,7 +50,7 @@ test "each level of detail has its own reach, unless one is given" with scenario
       ("-d brief", "9 statements left out."),
       ("", "4 statements left out."),
       ("-d full", "x."),
-      ("-d full --reach 2", "7 statements left out."),
+      ("-d full -r 2", "7 statements left out."),
       ("--reach 9223372036854775807", "x."),
     ] {
       expect run_command("- 1 -w {options}", input: "x\n".repeat(10)).stdout

@@ -91,7 +91,9 @@ fn in_phrases(label: Label, take term: Term, limits: Limits) -> List<Piece> {
     end = if to == chain.links.size { term.span.end } else { chain.links[to - 1].end }
     piece = terms.chain(Span { start, end }, first, copy chain.links[from..to])
     pieces.push(Piece { label: if from == 0 { label } else { :continuing }, term: piece })
-    start = end
+
+    // In an f-string every link ends where the string does, and each phrase points to all of it.
+    if end < term.span.end { start = end }
     from = to
   }
 

@@ -128,11 +128,14 @@ pub fn Source.from_name(self, span: Span) -> Span {
 }
 
 // Widens a span to take in the name after it.
-pub fn Source.through_name(self, span: Span) -> Span {
-  var end = span.end
-  while end < @code.size and is_blank(@code[end]) { end += 1 }
+pub fn Source.through_name(self, span: Span) -> Span { span.through(@next_name(span.end)) }
+
+pub fn Source.next_name(self, from: Size) -> Span {
+  var start = from
+  while start < @code.size and is_blank(@code[start]) { start += 1 }
+  var end = start
   while end < @code.size and is_in_name(@code[end]) { end += 1 }
-  Span { start: span.start, end }
+  Span { start, end }
 }
 
 fn is_in_name(byte: u8) -> Bool {

@@ -26,9 +26,12 @@ pub fn simple_statement(source: Source, node: Node) -> Term {
     "Delete" => prefix(span, :deletes, series(:comma, each_of(source, node.list("targets"))))
     "Raise" => keywords(source, node, [(:raises, "exc"), (:from, "cause")])
     "Assert" => keywords(source, node, [(:asserts, "test"), (:failing_with, "msg")])
-    "Import" => prefix(span, :imports, imported_names(node))
+    "Import" => prefix(span, :imports, imported_names(source, node))
     "ImportFrom" => {
-      links: List<Link> = [link(:from, module_of(node)), link(:imports, imported_names(node))]
+      links: List<Link> = [
+        link(:from, module_of(source, node)),
+        link(:imports, imported_names(source, node)),
+      ]
       chain(span, nothing(span), links)
     }
     "Global" => prefix(span, :global, declared_names(source, node))
@@ -75,11 +78,11 @@ fn keywords(source: Source, node: Node, fields: [(Operator, Str)]) -> Term {
   }
 }
 
-fn imported_names(node: Node) -> Term {
+fn imported_names(source: Source, node: Node) -> Term {
   series(:comma, node.list("names").map(each => {
     path = each.child("name").text
     if path == "*" { return alone(each.span, :star) }
-    renamed(each.span, dotted(each.span, path), each.optional("asname"))
+    renamed(each.span, dotted(source, each.span.start, path), each.optional("asname"))
   }))
 }
 
@@ -89,25 +92,35 @@ pub fn renamed(span: Span, take original: Term, new_name: read Node?) -> Term {
   chain(span, original, [link(:alias, name(span, identifier))])
 }
 
-fn module_of(node: Node) -> Term {
+fn module_of(source: Source, node: Node) -> Term {
   dots = node.child("level").text.to_int() else panic("an import's level is a number")
-  dotted(node.span, ".".repeat(dots) + (node.optional("module")?.text else ""))
+  dotted(
+    source,
+    source.find("from", node.span.start).end,
+    ".".repeat(dots) + (node.optional("module")?.text else ""),
+  )
 }
 
-fn dotted(span: Span, path: Str) -> Term {
-  series(:dot, path.split('.').map(piece => {
-    if piece.is_empty() { nothing(span) } else { terms.atom(span, :name(piece)) }
-  }))
+// Takes a path such as `..a.b`, which is the next thing in the source after `from`.
+fn dotted(source: Source, from: Size, path: Str) -> Term {
+  var pieces = List<Term>(), offset = from
+  for piece in path.split('.') {
+    if not pieces.is_empty() { offset = source.find(".", offset).end }
+    var span = Span { start: offset, end: offset }
+    if not piece.is_empty() { span = source.next_name(offset) }
+    pieces.push(if piece.is_empty() { nothing(span) } else { terms.atom(span, :name(piece)) })
+    offset = span.end
+  }
+
+  series(:dot, pieces)
 }
 
 // Python's tree has no positions for these names, but commas separate them.
 fn declared_names(source: Source, node: Node) -> Term {
-  names = node.list("names")
-  var items = List<Term>(), start = node.span.start
-  for at, identifier in names {
-    end = if at + 1 < names.size { source.find(",", start + 1).start } else { node.span.end }
-    items.push(name(Span { start, end }, identifier))
-    start = end
+  var items = List<Term>(), before = source.next_name(node.span.start)
+  for identifier in node.list("names") {
+    before = source.next_name(source.with_suffix(before, ",").end)
+    items.push(name(before, identifier))
   }
 
   series(:comma, items)

@@ -1,0 +1,57 @@
+#!/usr/bin/env python3
+"""Checks readings of made-up expressions, with names and strings that imitate the reader's words."""
+import itertools
+import keyword
+import random
+
+import checks
+import listener
+
+OPERATORS = "+ - * @ / // % ** << >> | ^ & and or < <= > >= == != is in".split() + ["is not", "not in"]
+FORMS = [f"$ {operator} $" for operator in OPERATORS] + """-$; +$; ~$; not $; await $; yield $;
+    yield $, $; yield from $; n := $; $ if $ else $; $ < $ < $; $ or $ or $; $.a; $(); $($); $($, $);
+    $(*$, k=$, **$); $[$]; $[$, $]; $[$:]; $[:$]; $[$:$:$]; $[$::$,]; [$]; [$, *$]; ($,); ($, $); {$};
+    {$: $, **$}; [$ for i in $ if $]; {$: $ for i, j in $}; ($ for i in $); $($ for i in $);
+    lambda: $; lambda i=$, *j: $""".split(";")
+FORMS = [form.strip() for form in FORMS]
+
+WORDS = sorted({word for phrase in listener.VOCABULARY for word in phrase.split()}
+    | {"word", "underscore", "dunder", "unquote", "where", "continuing", "here", "repeated", "x"})
+
+
+def filled(form, operands):
+    """Every operand gets parentheses, so the grouping is exactly the one that's asked for."""
+    first, *rest = form.split("$")
+    return "(" + first + "".join(operand + after for operand, after in zip(operands, rest)) + ")"
+
+
+def every_pair():
+    """Each form in each place of each other form, both at the end of a phrase and before it."""
+    for outer, inner in itertools.product(FORMS, FORMS):
+        for place in range(outer.count("$")):
+            operands = list("pqrs")
+            operands[place] = filled(inner, "wxyz")
+            yield f"{filled(outer, operands)}, z, {filled(outer, operands)}"
+
+
+def misleading_atom(rng):
+    words = rng.choices(WORDS, k=rng.randint(1, 3))
+    name = rng.choice(["_".join(words), "".join(map(str.title, words)), f"__{words[0]}__", f"{words[0]}1"])
+    string = repr("".join(word + rng.choice([" ", " ", "", ", ", "\n", "'", "--1"]) for word in words))
+    others = [string, f"b{string}", "(1e-5)", "(0xe)", "(1.)", "[]", "...", "f'{x!r:>{y}} end'"]
+    return rng.choice(others) if keyword.iskeyword(name) or rng.random() < 0.3 else name
+
+
+def random_expression(rng, depth):
+    if depth == 0 or rng.random() < 0.15:
+        return misleading_atom(rng)
+    if depth < 3 and rng.random() < 0.1:  # long enough to go on over several phrases
+        form = rng.choice([" + ", " ** ", " and ", " < ", ", "]).join("$" * rng.randint(8, 30))
+    else:
+        form = rng.choice(FORMS)
+    return filled(form, [random_expression(rng, depth - 1) for _ in range(form.count("$"))])
+
+
+checks.check_full_reading("\n".join(every_pair()))
+rng = random.Random(1)
+checks.check_full_reading("\n".join(random_expression(rng, rng.randint(1, 6)) for _ in range(1500)))

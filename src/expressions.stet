@@ -266,7 +266,8 @@ pub fn parameters(source: Source, node: Node) -> Term? {
   if node.optional("vararg") is some(rest) {
     items.push(gathering(source, "*", :star, rest))
   } else if keyword_only.first() is some(first) {
-    items.push(alone(source.with_prefix("*", source.with_prefix(",", first.span)), :star))
+    start = source.with_prefix("*", source.with_prefix(",", first.span)).start
+    items.push(alone(source.with_suffix(Span { start, end: start }, "*"), :star))
   }
 
   keyword_defaults = node.list("kw_defaults")

@@ -43,6 +43,8 @@ test "a long run goes on in further phrases" {
 
 test "parts have positions even where Python's tree gives none" {
   expect phrases("from a . b.c.d import e")[1] == "a . b.c.d: where part 1 is a dot b dot c dot d"
+  expect phrases("def f(a, /, b, *, c): 1").last_items(2)
+    == ["a, /, b, *: where part 1 is a comma slash comma b comma star", ", c: continuing comma c"]
   expect phrases("global a, b, c, d, e").last_items(2)
     == ["a, b, c, d: where part 1 is a comma b comma c comma d", ", e: continuing comma e"]
   expect phrases(`f"{a}{b}{c}{d}"`).last() == `f"{a}{b}{c}{d}": continuing inserting d`

@@ -41,7 +41,7 @@ fn say_plain_name(name: Str, detail: Detail) -> Text {
   sounded = chunks.filter(chunk => not chunk.is_empty())
   if detail != :full and not sounded.is_empty() {
     spoken = sounded.join(" ")
-    return if is_reserved(spoken) { "word {spoken}" } else { spoken }
+    return if is_reserved(sounded[0]) { "word {spoken}" } else { spoken }
   }
 
   var words = List<Text>()

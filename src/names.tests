@@ -23,6 +23,12 @@ test "a name can't pass for an operator or a grouping word" {
   expect say_name("word", :full) == "word word"
 }
 
+test "below full detail, a name is marked only if it begins with one of the reader's words" {
+  expect say_name("end_if", :normal) == "word end if"
+  expect say_name("_not_found", :normal) == "word not found"
+  expect say_name("size_in_bytes", :normal) == "size in bytes"
+}
+
 test "a number has no sign or bare point in it" {
   expect say_number("1_000") == "1000"
   expect say_number("0xFF") == "0xFF"

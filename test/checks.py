@@ -1,18 +1,26 @@
 """Runs the built program on a file, and checks its reading against Python's own view of the file."""
 import ast
 import collections
+import importlib.util
+import io
+import keyword
 import os
+import random
 import re
 import subprocess
+import tokenize
+import unicodedata
+import warnings
+from bisect import bisect_left
 
 import listener
 
 Phrase = collections.namedtuple("Phrase", "start end words")
 
 
-def reading_of(text, *arguments):
+def reading_of(file, *arguments):
     command = [os.environ["PROGRAM"], "-", *map(str, arguments)]
-    output = subprocess.run(command, input=text.encode(), stdout=subprocess.PIPE, check=True).stdout
+    output = subprocess.run(command, input=file, stdout=subprocess.PIPE, check=True).stdout
     phrases = []
     for line in output.decode().split("\n")[:-1]:
         *numbers, words = re.fullmatch(r"(\d+):(\d+)-(\d+):(\d+)\t(.+)\.", line).groups()
@@ -55,7 +63,115 @@ def check_round_trip(text, phrases):
         assert ast.dump(actual) == ast.dump(expected), f"{ast.unparse(expected)}\nwas heard as\n{ast.unparse(actual)}"
 
 
-def check_full_reading(text):
-    phrases = reading_of(text, 1, "--detail", "full")
-    if ast.parse(text).body:
-        check_round_trip(text, phrases)
+class Source:
+    """A file's tokens and statements, at positions that count characters from 1."""
+
+    def __init__(self, file):
+        self.file = file
+        self.text = text = importlib.util.decode_source(file)
+        self.lines = text.split("\n")
+        tokens = tokenize.generate_tokens(io.StringIO(text).readline)
+        self.tokens = [each for each in tokens if each.string.strip() and each.type != tokenize.COMMENT]
+        self.starts = [(each.start[0], each.start[1] + 1) for each in self.tokens]
+        self.edges = {*self.starts, *((each.end[0], each.end[1] + 1) for each in self.tokens)}
+        nodes = [node for node in ast.walk(ast.parse(text)) if isinstance(node, ast.stmt)]
+        self.statements = sorted((self.position(node.lineno, node.col_offset) for node in nodes))
+        self.blocks = {self.position(node.end_lineno, node.end_col_offset) for node in nodes if is_block(node)}
+        self.nodes = nodes
+
+    def position(self, line, offset):
+        return line, len(self.lines[line - 1].encode()[:offset].decode()) + 1
+
+    def tokens_in(self, phrase):
+        return self.tokens[bisect_left(self.starts, phrase.start) : bisect_left(self.starts, phrase.end)]
+
+    def statements_in(self, phrase):
+        return self.statements[bisect_left(self.statements, phrase.start) : bisect_left(self.statements, phrase.end)]
+
+
+def is_block(node):
+    return hasattr(node, "body") or isinstance(node, ast.Match)
+
+
+def is_name(word):
+    return word.isidentifier() and not keyword.iskeyword(word) and word not in ("match", "case")
+
+
+def names_heard(items, parts, in_f_strings, is_hidden=False):
+    """Yields the names that aren't in an f-string, and notes which parts are in one."""
+    for kind, value in items:
+        if kind == "name" and not is_hidden and is_name(listener.written_name(value)):
+            yield listener.written_name(value)
+        elif kind == "part":
+            if is_hidden:
+                in_f_strings.add(value)
+            yield from names_heard(parts[value], parts, in_f_strings, is_hidden)
+        elif isinstance(value, list):
+            yield from names_heard(value, parts, in_f_strings, is_hidden or kind == "formatted")
+
+
+def check_positions(source, phrases):
+    """A phrase covers whole tokens, and their names are exactly those that it and its parts say."""
+    for sentence in listener.sentences(phrases):
+        _, first, words = sentence[0]
+        if words.startswith("end "):
+            opening = [each.string for each in source.tokens_in(first._replace(end=(first.start[0] + 1, 1)))]
+            kind = words.split(", ")[0].removeprefix("end ").replace("function", "def")
+            assert first.end in source.blocks and (kind in opening[:2] or opening[0] == "@"), first
+            continue
+        parts, in_f_strings = listener.parts_of(sentence), set()
+        for number, phrase, words in sentence:
+            tokens = source.tokens_in(phrase)
+            assert tokens and {phrase.start, phrase.end} <= source.edges, phrase
+            written = [unicodedata.normalize("NFKC", each.string) for each in tokens]
+            heard = names_heard(listener.hear(words), parts, in_f_strings, number in in_f_strings)
+            assert list(heard) == list(filter(is_name, written)), phrase
+
+
+def check_full_reading(source):
+    phrases = reading_of(source.file, 1, "--detail", "full")
+    check_round_trip(source.text, phrases)
+    # Python 3.11's tokenize module can't read some rare names that its parser can.
+    if not any(each.type == tokenize.ERRORTOKEN for each in source.tokens):
+        check_positions(source, phrases)
+
+
+def check_shortened_reading(source, rng):
+    """Each statement is either heard or in one summary, and the chosen one and its blocks are heard."""
+    cursor = rng.choice(source.statements)
+    options = "--detail", rng.choice(["brief", "normal", "full"]), "--reach", rng.choice([0, 1, 5, 40])
+    phrases = reading_of(source.file, "%d:%d" % cursor, *options)
+    left_out, heard = [], set()
+    for phrase in phrases:
+        if found := re.match(r"(\d+) statements? left out", phrase.words):
+            assert int(found[1]) == len(source.statements_in(phrase)) > 0, phrase
+            left_out += source.statements_in(phrase)
+        elif not phrase.words.startswith("end "):
+            heard.add(phrase.start)
+    assert sorted(left_out + [start for start in source.statements if start in heard]) == source.statements
+
+    for node in source.nodes:
+        start = source.position(node.lineno, node.col_offset)
+        is_elif = source.lines[start[0] - 1][start[1] - 1 :].startswith("elif")
+        if start <= cursor < source.position(node.end_lineno, node.end_col_offset):
+            assert start in heard or (is_elif and start != cursor), (cursor, start)
+    [here] = [phrase for phrase in phrases if phrase.words.startswith("here, ")]
+    assert here.start == cursor or here.words.startswith("here, decorator "), (cursor, here)
+
+
+def check_file(path):
+    """Returns how many statements it checked. Some of Python's own test files aren't valid."""
+    warnings.simplefilter("ignore")
+    try:
+        ast.parse(path.read_bytes())
+    except (SyntaxError, ValueError):
+        return 0
+    source = Source(path.read_bytes())
+    try:
+        if source.statements:
+            check_full_reading(source)
+            for seed in range(2):
+                check_shortened_reading(source, random.Random(f"{path.name} {seed}"))
+    except AssertionError as error:
+        raise AssertionError(f"{path}: {error}") from error
+    return len(source.statements)

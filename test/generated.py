@@ -52,6 +52,10 @@ def random_expression(rng, depth):
     return filled(form, [random_expression(rng, depth - 1) for _ in range(form.count("$"))])
 
 
-checks.check_full_reading("\n".join(every_pair()))
+def check(expressions):
+    checks.check_full_reading(checks.Source("\n".join(expressions).encode()))
+
+
+check(every_pair())
 rng = random.Random(1)
-checks.check_full_reading("\n".join(random_expression(rng, rng.randint(1, 6)) for _ in range(1500)))
+check(random_expression(rng, rng.randint(1, 6)) for _ in range(1500))

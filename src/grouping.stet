@@ -2,20 +2,35 @@
 // 1. A chain is put in a group only if it binds more loosely than its place allows.
 // 2. A group or a bracket lasts until its end word.
 // 3. The end of a phrase ends all that's open, so no end word is said there.
+part proofs/grouping
+
+import ./listener { Heard, HeardLinks, Links, Shape, hear, hear_links, heard, links_from, shape_of }
 import ./operators { Operator }
 import ./terms { Atom, Link, Term }
 
 pub type Token = atom(Atom) | operator(Operator) | end_of(Operator) | group | end_group
 
 pub fn tokens_of(term: Term) -> List<Token> {
+  // A listener can always work out the term, with its grouping.
+  claim heard(result) == shape_of(term)
+
+  proof term_is_formed(term)
+  proof is_heard(shape_of(term), 0, true, [])
   var tokens = List<Token>()
   say(term, 0, true, edit tokens)
   tokens
 }
 
+// Terms that differ in anything but their positions never get the same tokens.
+pub proof fn never_the_same(a: Term, b: Term) {
+  claim if tokens_of(a) == tokens_of(b) { shape_of(a) == shape_of(b) }
+}
+
 // `lowest` is the lowest level that can stand here without a group. `is_last` says that nothing
 // follows in the phrase.
 fn say(term: Term, lowest: Int, is_last: Bool, edit tokens: List<Token>) {
+  claim tokens == old tokens + spoken(shape_of(term), lowest, is_last)
+
   match term.form {
     :nothing => {}
     :atom(atom) => tokens.push(:atom(atom))
@@ -23,7 +38,10 @@ fn say(term: Term, lowest: Int, is_last: Bool, edit tokens: List<Token>) {
       needs_group = chain.level < lowest
       if needs_group { tokens.push(:group) }
       say(chain.first, chain.level + 1, false, edit tokens)
+      spec finished = tokens + spoken_links(links_from(chain.links, 0), is_last)
       for at, link in chain.links {
+        invariant tokens + spoken_links(links_from(chain.links, at), is_last) == finished
+
         say_link(link, is_last and at == chain.links.size - 1, edit tokens)
       }
 
@@ -33,6 +51,8 @@ fn say(term: Term, lowest: Int, is_last: Bool, edit tokens: List<Token>) {
 }
 
 fn say_link(link: Link, is_last: Bool, edit tokens: List<Token>) {
+  claim tokens == old tokens + spoken_link(link.operator, shape_of(link.operand), is_last)
+
   tokens.push(:operator(link.operator))
   if link.operator.is_bracket() {
     say(link.operand, 0, is_last, edit tokens)

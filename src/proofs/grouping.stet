@@ -1,0 +1,149 @@
+// Why a listener hears what `say` says, and why nothing shorter would do.
+part of grouping
+
+// What `say` adds.
+spec fn spoken(shape: Shape, lowest: Int, is_last: Bool) -> [Token] {
+  match shape {
+    :nothing => []
+    :atom(atom) => [:atom(atom)]
+    :chain(level, first, links) => {
+      inside = spoken(first, level + 1, false) + spoken_links(links, is_last)
+      if level < lowest { [:group] + inside + ending(:end_group, is_last) } else { inside }
+    }
+  }
+}
+
+spec fn spoken_links(links: Links, is_last: Bool) -> [Token] {
+  match links {
+    :done => []
+    :link(operator, operand, more) =>
+      spoken_link(operator, operand, is_last and more is :done) + spoken_links(more, is_last)
+  }
+}
+
+spec fn spoken_link(operator: Operator, operand: Shape, is_last: Bool) -> [Token] {
+  [:operator(operator)]
+    + if operator.is_bracket() {
+      spoken(operand, 0, is_last) + ending(:end_of(operator), is_last)
+    } else {
+      spoken(operand, operator.level + 1, is_last)
+    }
+}
+
+spec fn ending(end_word: Token, is_last: Bool) -> [Token] {
+  if is_last { [] } else { [end_word] }
+}
+
+// What a Chain's `where` says.
+spec fn is_formed(shape: Shape) -> Bool {
+  match shape {
+    :chain(level, first, links) =>
+      0 <= level < 20 and links is not :done and is_formed(first) and are_formed(links, level)
+    else => true
+  }
+}
+
+spec fn are_formed(links: Links, level: Int) -> Bool {
+  match links {
+    :done => true
+    :link(operator, operand, more) =>
+      operator.level == level and is_formed(operand) and are_formed(more, level)
+  }
+}
+
+proof fn term_is_formed(term: Term) {
+  claim is_formed(shape_of(term))
+
+  if term.form is :chain(chain) {
+    term_is_formed(chain.first)
+    links_are_formed(chain.links, 0, chain.level)
+  }
+}
+
+proof fn links_are_formed(links: [Link], at: Int, level: Int) {
+  require every link in links { link.operator.level == level }
+  claim are_formed(links_from(links, at), level)
+
+  if 0 <= at < links.size {
+    term_is_formed(links[at].operand)
+    links_are_formed(links, at + 1, level)
+  }
+}
+
+// Whether `rest` can follow something of this level without becoming part of it.
+spec fn stops(rest: [Token], level: Int, is_last: Bool) -> Bool {
+  if rest.size == 0 { return true }
+  not is_last and match rest[0] {
+    :operator(operator) => operator.level < level
+    :end_of(_) | :end_group => true
+    :atom(_) | :group => false
+  }
+}
+
+spec fn weight(shape: Shape) -> Int {
+  claim result >= 0
+
+  match shape {
+    :chain(_, first, links) => 1 + weight(first) + links_weight(links)
+    else => 0
+  }
+}
+
+spec fn links_weight(links: Links) -> Int {
+  claim result >= 0
+
+  match links {
+    :done => 0
+    :link(_, operand, more) => 1 + weight(operand) + links_weight(more)
+  }
+}
+
+// Counts the steps that the listener takes to get from `level` to a chain's own level. That's by
+// way of a group if the chain is looser.
+spec fn steps_to(shape: Shape, level: Int) -> Int {
+  if shape is :chain(own, _, _) and own >= level { own - level } else { 50 - level }
+}
+
+proof fn is_heard(shape: Shape, level: Int, is_last: Bool, rest: [Token]) {
+  require is_formed(shape), 0 <= level <= 20, stops(rest, level, is_last)
+  decreases (weight(shape), steps_to(shape, level))
+  claim hear(level, spoken(shape, level, is_last) + rest) == Heard { shape, rest }
+
+  spec tokens = spoken(shape, level, is_last) + rest
+  if shape is :chain(own, first, links) and own == level {
+    spec after = spoken_links(links, is_last) + rest
+    is_heard(first, level + 1, false, after)
+    links_are_heard(links, level, is_last, rest)
+    prove tokens == spoken(first, level + 1, false) + after
+  } else if level < 20 {
+    is_heard(shape, level + 1, is_last, rest)
+    prove spoken(shape, level + 1, is_last) == spoken(shape, level, is_last)
+    prove hear_links(level, rest) == HeardLinks { links: :done, rest }
+  } else if shape is :chain(_, _, _) {
+    spec after = ending(:end_group, is_last) + rest
+    is_heard(shape, 0, is_last, after)
+    prove tokens[1..] == spoken(shape, 0, is_last) + after
+  }
+}
+
+proof fn links_are_heard(links: Links, level: Int, is_last: Bool, rest: [Token]) {
+  require are_formed(links, level), 0 <= level < 20, stops(rest, level, is_last)
+  decreases (links_weight(links), 0)
+  claim hear_links(level, spoken_links(links, is_last) + rest) == HeardLinks { links, rest }
+
+  if links is :link(operator, operand, more) {
+    spec tokens = spoken_links(links, is_last) + rest
+    spec ends_phrase = is_last and more is :done
+    spec after = spoken_links(more, is_last) + rest
+    links_are_heard(more, level, is_last, rest)
+    prove stops(after, level + 1, ends_phrase)
+    if operator.is_bracket() {
+      spec closed = ending(:end_of(operator), ends_phrase) + after
+      is_heard(operand, 0, ends_phrase, closed)
+      prove tokens[1..] == spoken(operand, 0, ends_phrase) + closed
+    } else {
+      is_heard(operand, level + 1, ends_phrase, after)
+      prove tokens[1..] == spoken(operand, level + 1, ends_phrase) + after
+    }
+  }
+}

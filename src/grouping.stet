@@ -26,6 +26,14 @@ pub proof fn never_the_same(a: Term, b: Term) {
   claim if tokens_of(a) == tokens_of(b) { shape_of(a) == shape_of(b) }
 }
 
+// No other way of saying a term, that a listener would understand, takes fewer tokens.
+pub proof fn nothing_is_shorter(term: Term, other: [Token]) {
+  require heard(other) == shape_of(term)
+  claim tokens_of(term).size <= other.size
+
+  is_shortest(0, other, true)
+}
+
 // `lowest` is the lowest level that can stand here without a group. `is_last` says that nothing
 // follows in the phrase.
 fn say(term: Term, lowest: Int, is_last: Bool, edit tokens: List<Token>) {

@@ -147,3 +147,50 @@ proof fn links_are_heard(links: Links, level: Int, is_last: Bool, rest: [Token])
     }
   }
 }
+
+// Saying something in a tighter place adds at most a group, and ending the phrase only saves words.
+proof fn costs_at_most_a_group(shape: Shape, level: Int, is_last: Bool) {
+  require 0 <= level
+  claim spoken(shape, level, is_last).size <= spoken(shape, level + 1, is_last).size
+  claim spoken(shape, level, is_last).size
+    <= spoken(shape, 0, is_last).size + 1 + ending(:end_group, is_last).size
+}
+
+// Whatever the listener takes in to hear something is at least as long as what `say` says for it.
+proof fn is_shortest(level: Int, tokens: [Token], is_last: Bool) {
+  require 0 <= level <= 20
+  decreases (tokens.size, 21 - level)
+  claim if hear(level, tokens) is some(found) and (is_last or found.rest.size > 0) {
+    spoken(found.shape, level, is_last).size + found.rest.size <= tokens.size
+  }
+
+  if level < 20 {
+    if hear(level + 1, tokens) is some(first) {
+      is_shortest(level + 1, tokens, is_last)
+      is_shortest(level + 1, tokens, false)
+      costs_at_most_a_group(first.shape, level, is_last)
+      links_are_shortest(level, first.rest, is_last)
+    }
+  } else if tokens.size > 0 and hear(0, tokens[1..]) is some(inner) {
+    is_shortest(0, tokens[1..], is_last)
+    costs_at_most_a_group(inner.shape, level, is_last)
+  }
+}
+
+proof fn links_are_shortest(level: Int, tokens: [Token], is_last: Bool) {
+  require 0 <= level < 20
+  decreases (tokens.size, 0)
+  claim if hear_links(level, tokens) is some(found) and (is_last or found.rest.size > 0) {
+    spoken_links(found.links, is_last).size + found.rest.size <= tokens.size
+  }
+
+  if tokens.size > 0 and tokens[0] is :operator(operator) {
+    spec inside = if operator.is_bracket() { 0 } else { level + 1 }
+    is_shortest(inside, tokens[1..], is_last)
+    is_shortest(inside, tokens[1..], false)
+    if hear(inside, tokens[1..]) is some(operand) {
+      links_are_shortest(level, operand.rest, is_last)
+      if operand.rest.size > 0 { links_are_shortest(level, operand.rest[1..], is_last) }
+    }
+  }
+}

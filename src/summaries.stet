@@ -11,13 +11,32 @@ pub data Stretch { from: Size, to: Size, is_heard: Bool }
 pub fn stretches_of(entries: [Entry], is_heard: [Bool]) -> List<Stretch> {
   require is_heard.size == entries.size
 
+  // Each entry is in exactly one stretch, in order, and a summary stands for none that's heard.
+  claim covers(result, entries.size)
+  claim every stretch in result { is_uniform(stretch, is_heard) }
+
+  // The summaries add up to all the statements that aren't heard.
+  claim result.sum(stretch => summarized(entries, stretch))
+    == unheard(entries, is_heard, entries.size)
+
   var stretches = List<Stretch>(), from = 0
   while from < entries.size {
+    invariant covers(stretches, from) and from <= entries.size
+    invariant every stretch in stretches { is_uniform(stretch, is_heard) }
+    invariant stretches.sum(stretch => summarized(entries, stretch))
+      == unheard(entries, is_heard, from)
+
     var to = from + 1
     while not is_heard[from]
         and to < entries.size
         and not is_heard[to]
         and shares_summary(entries[from], entries[to]) {
+      invariant from < to <= entries.size
+        and is_uniform(Stretch { from, to, is_heard: is_heard[from] }, is_heard)
+      invariant unheard(entries, is_heard, to)
+        == unheard(entries, is_heard, from)
+          + summarized(entries, Stretch { from, to, is_heard: is_heard[from] })
+
       to += 1
     }
 
@@ -28,6 +47,31 @@ pub fn stretches_of(entries: [Entry], is_heard: [Bool]) -> List<Stretch> {
   stretches
 }
 
+spec fn covers(stretches: [Stretch], size: Int) -> Bool {
+  if stretches.is_empty() { return size == 0 }
+  stretches[0].from == 0
+    and stretches[stretches.size - 1].to == size
+    and every at in 1..stretches.size { stretches[at].from == stretches[at - 1].to }
+}
+
+spec fn is_uniform(stretch: Stretch, is_heard: [Bool]) -> Bool {
+  stretch.from < stretch.to <= is_heard.size
+    and (stretch.to == stretch.from + 1 or not stretch.is_heard)
+    and every at in stretch.from..stretch.to { is_heard[at] == stretch.is_heard }
+}
+
+spec fn summarized(entries: [Entry], stretch: Stretch) -> Int {
+  if stretch.is_heard or not (stretch.from <= stretch.to <= entries.size) { return 0 }
+  entries[stretch.from..stretch.to].count(entry => entry.role.is_statement)
+}
+
+// How many of the first `size` entries are statements that aren't heard.
+spec fn unheard(entries: [Entry], is_heard: [Bool], size: Int) -> Int {
+  if not (0 < size <= min(entries.size, is_heard.size)) { return 0 }
+  is_missed = entries[size - 1].role.is_statement and not is_heard[size - 1]
+  unheard(entries, is_heard, size - 1) + if is_missed { 1 } else { 0 }
+}
+
 // A summary stays in the block where it starts, so that it doesn't hide where that block ends. One
 // that starts at a branch stays in that branch's statement.
 fn shares_summary(first: Entry, later: Entry) -> Bool {
@@ -36,6 +80,13 @@ fn shares_summary(first: Entry, later: Entry) -> Bool {
 }
 
 pub fn summary_of(left_out: [Entry], detail: Detail) -> Text {
+  require not left_out.is_empty()
+
+  // It begins with the exact number.
+  claim (
+    signed_decimal(left_out.count(entry => entry.role.is_statement)) + " statement"
+  ).is_prefix_of(result)
+
   count = left_out.count(entry => entry.role.is_statement)
   noun = if count == 1 { "statement" } else { "statements" }
   "{count} {noun} left out{contents_of(left_out, detail)}"

@@ -1,5 +1,6 @@
 """The Python side of python.stet. It parses a file, and never runs it."""
 import ast
+import gc
 import importlib.util
 import itertools
 import sys
@@ -10,6 +11,9 @@ from stet import Answer, Item, Parsed, Refusal, Span
 # A doubtful escape in the file is no concern of its reader, and nor is a very long number.
 warnings.simplefilter("ignore")
 sys.set_int_max_str_digits(0)
+
+# A tree has no cycles, and looking for them in a large one takes longer than parsing it.
+gc.disable()
 
 LITERALS = (ast.Constant, ast.MatchSingleton)
 

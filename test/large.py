@@ -1,0 +1,30 @@
+#!/usr/bin/env python3
+"""Reads very long and very deep files, none of which may crash the program or take it for ever."""
+import checks
+
+
+def words_of(text, *arguments):
+    return [phrase.words for phrase in checks.reading_of(text.encode(), *arguments)]
+
+
+def times_heard(word, text):
+    return sum(words.split().count(word) for words in words_of(text, 1, "--detail", "full"))
+
+
+assert words_of("def f(a):\n    if a:\n        return g(a.b, 1) * (2 + c)\n" * 5000, 7501, "-d", "brief") == [
+    "7500 statements left out",
+    "here, function f taking a",
+    "2 statements left out",
+    "end function",
+    "7497 statements left out",
+]
+assert times_heard("é", "[" + "'é', " * 100_000 + "]") == 100_000
+assert times_heard("ab", "'" + "ab c, " * 200_000 + "'") == 200_000
+
+# These are close to the deepest that Python parses.
+assert times_heard("plus", "a" + " + a" * 2800) == 2800
+assert times_heard("negative", "-" * 2800 + "a") == 2800
+assert times_heard("lambda", "lambda: " * 1400 + "a") == 1400
+assert times_heard("otherwise", "a if b else " * 1400 + "c") == 1400
+assert times_heard("else", "if a: b\n" + "elif a: b\n" * 1400) == 1400
+assert times_heard("of", "f(a + " * 190 + "b" + ")" * 190) == 190

@@ -89,3 +89,8 @@ pub fn say_number(written: Str) -> Text {
 
   digits
 }
+
+// Has no commas, since "1,200" without its punctuation would be heard as two numbers.
+pub fn say_count(count: Int, singular: Str, plural: Str) -> Text {
+  "{count} {if count == 1 { singular } else { plural }}"
+}

@@ -72,6 +72,6 @@ test "reach is counted from both ends of the cursor's statement" {
 }
 
 test "a summary names three blocks, and counts the rest" {
-  expect heard("a\nif b: c\n" + "def f(): d\n".repeat(600), reach: 0)[1]
-    == "1202 statements left out, including if block, function f, function f, and 598 more blocks"
+  expect heard("a\nif b: c\n" + "def f(): d\n".repeat(1200), reach: 0)[1]
+    == "2402 statements left out, including if block, function f, function f, and 1198 more blocks"
 }

@@ -72,7 +72,7 @@ fn say_pieces(pieces: [Piece], detail: Detail) -> Text {
 
   most = if detail == :brief { 4 } else { 12 }
   if words.size <= most { return quoted(words) }
-  "{quoted(words[..most])} with {(words.size - most).with_noun("more word")}"
+  "{quoted(words[..most])} with {names.say_count(words.size - most, "more word", "more words")}"
 }
 
 fn quoted(words: [Text]) -> Text {

@@ -88,15 +88,14 @@ pub fn summary_of(left_out: [Entry], detail: Detail) -> Text {
   ).is_prefix_of(result)
 
   count = left_out.count(entry => entry.role.is_statement)
-  noun = if count == 1 { "statement" } else { "statements" }
-  "{count} {noun} left out{contents_of(left_out, detail)}"
+  "{names.say_count(count, "statement", "statements")} left out{contents_of(left_out, detail)}"
 }
 
 fn contents_of(left_out: [Entry], detail: Detail) -> Text {
   depth = left_out[0].depth
   if left_out[0].role.is_branch {
     branches = left_out.count(entry => entry.depth == depth)
-    return ", in {branches.with_noun("branch", "branches")}"
+    return ", in {names.say_count(branches, "branch", "branches")}"
   }
 
   blocks = left_out.filter_map(entry => if entry.depth == depth { entry.opens } else { none })
@@ -108,7 +107,7 @@ fn contents_of(left_out: [Entry], detail: Detail) -> Text {
   })
 
   if blocks.size > titles.size {
-    titles.push("and {(blocks.size - titles.size).with_noun("more block")}")
+    titles.push("and {names.say_count(blocks.size - titles.size, "more block", "more blocks")}")
   }
 
   ", including {titles.join(", ")}"

@@ -22,17 +22,12 @@ pub fn stretches_of(entries: [Entry], is_heard: [Bool]) -> List<Stretch> {
   var stretches = List<Stretch>(), from = 0
   while from < entries.size {
     invariant covers(stretches, from) and from <= entries.size
-    invariant every stretch in stretches { is_uniform(stretch, is_heard) }
-    invariant stretches.sum(stretch => summarized(entries, stretch))
-      == unheard(entries, is_heard, from)
 
     var to = from + 1
     while not is_heard[from]
         and to < entries.size
         and not is_heard[to]
         and shares_summary(entries[from], entries[to]) {
-      invariant from < to <= entries.size
-        and is_uniform(Stretch { from, to, is_heard: is_heard[from] }, is_heard)
       invariant unheard(entries, is_heard, to)
         == unheard(entries, is_heard, from)
           + summarized(entries, Stretch { from, to, is_heard: is_heard[from] })

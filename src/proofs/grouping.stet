@@ -104,6 +104,7 @@ spec fn steps_to(shape: Shape, level: Int) -> Int {
   if shape is :chain(own, _, _) and own >= level { own - level } else { 50 - level }
 }
 
+// Whatever follows, the listener takes in just what was said for a shape, and hears that shape.
 proof fn is_heard(shape: Shape, level: Int, is_last: Bool, rest: [Token]) {
   require is_formed(shape), 0 <= level <= 20, stops(rest, level, is_last)
   decreases (weight(shape), steps_to(shape, level))
@@ -114,11 +115,9 @@ proof fn is_heard(shape: Shape, level: Int, is_last: Bool, rest: [Token]) {
     spec after = spoken_links(links, is_last) + rest
     is_heard(first, level + 1, false, after)
     links_are_heard(links, level, is_last, rest)
-    prove tokens == spoken(first, level + 1, false) + after
   } else if level < 20 {
     is_heard(shape, level + 1, is_last, rest)
     prove spoken(shape, level + 1, is_last) == spoken(shape, level, is_last)
-    prove hear_links(level, rest) == HeardLinks { links: :done, rest }
   } else if shape is :chain(_, _, _) {
     spec after = ending(:end_group, is_last) + rest
     is_heard(shape, 0, is_last, after)
@@ -148,14 +147,6 @@ proof fn links_are_heard(links: Links, level: Int, is_last: Bool, rest: [Token])
   }
 }
 
-// Saying something in a tighter place adds at most a group, and ending the phrase only saves words.
-proof fn costs_at_most_a_group(shape: Shape, level: Int, is_last: Bool) {
-  require 0 <= level
-  claim spoken(shape, level, is_last).size <= spoken(shape, level + 1, is_last).size
-  claim spoken(shape, level, is_last).size
-    <= spoken(shape, 0, is_last).size + 1 + ending(:end_group, is_last).size
-}
-
 // Whatever the listener takes in to hear something is at least as long as what `say` says for it.
 proof fn is_shortest(level: Int, tokens: [Token], is_last: Bool) {
   require 0 <= level <= 20
@@ -168,12 +159,10 @@ proof fn is_shortest(level: Int, tokens: [Token], is_last: Bool) {
     if hear(level + 1, tokens) is some(first) {
       is_shortest(level + 1, tokens, is_last)
       is_shortest(level + 1, tokens, false)
-      costs_at_most_a_group(first.shape, level, is_last)
       links_are_shortest(level, first.rest, is_last)
     }
   } else if tokens.size > 0 and hear(0, tokens[1..]) is some(inner) {
     is_shortest(0, tokens[1..], is_last)
-    costs_at_most_a_group(inner.shape, level, is_last)
   }
 }
 

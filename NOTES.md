@@ -3,7 +3,7 @@
 ## Open questions
 - **Does full detail leave out distant blocks?** SPEC.md doesn't say. Here it reads the whole file, so that every expression gets its wording, unless `--reach` asks for less.
 - **What counts as one statement?** Here it's whatever Python's ast module calls one, at any depth. So an `elif` counts, and an `else`, `except`, `finally`, `case` or decorator doesn't.
-- **How far does "the same wording" go?** Here grouping never rests on punctuation or capitals within a phrase, since a speech system may drop both. But a name that only sounds like one of the reader's words, as `plos` might, isn't detected.
+- **How far does "the same wording" go?** Here grouping never rests on punctuation or capitals within a phrase, since a speech system may drop both. But a name that only sounds like one of the reader's words, as `thymes` or `notin` might, isn't detected.
 
 ## Rules that must always hold
 1. At full detail, two expressions that are grouped differently never sound the same, whatever their names and strings are, and even when they're split into parts.
@@ -13,3 +13,17 @@
 5. I always hear the statement at my position, and the header of each block that it's in.
 6. I can always tell which block a statement is in.
 7. Reading a file never runs it or changes it.
+
+## Other rules
+- Comments aren't read, since Python's tree doesn't have them. A docstring is a statement like any other.
+- A file that Python 3.11 can't parse gets no reading, even if the mistake is far from the cursor.
+- The cursor chooses a statement or a header, and not a piece of one. Between statements it chooses the next, in a comment beside one it chooses that one, and after them all it chooses the last. A position that's more than one column past the end of its line is refused.
+- Reach is counted from the first and last lines of the cursor's statement. A statement that has a line within reach is read whole.
+- A summary stays inside one block. Above brief detail it names up to three of the outermost blocks that it stands for, and counts the rest. One that stands for later branches of a statement says how many they are.
+- A statement of more than 20 operands and operators is split. Its parts are numbered from 1, and each is followed by those inside it.
+- All that's inside an f-string points to the whole f-string, since Python 3.11's positions there are unreliable.
+- Capitals are kept as written but not announced, so names or strings that differ only in them may sound alike. A run such as `xPlusY` is split into words if one of them needs "word" before it.
+- Below full detail, a name gets "word" only if it begins with one of the reader's words, so a name may sound like an expression.
+- Below full detail, a string of more than three words loses its punctuation. It's cut after 12 words, or 4 at brief detail, and the reading says how many more it has.
+- A character in a string that has no name here and isn't a letter or a digit is said by its decimal code, as in "character 27".
+- A file with no statements is read as "no statements".

@@ -13,9 +13,12 @@ import unicodedata
 import warnings
 from bisect import bisect_left
 
+import following
+import layout
 import listener
 
 Phrase = collections.namedtuple("Phrase", "start end words")
+REACHES = {"brief": 0, "normal": 5, "full": None}
 
 
 def reading_of(file, *arguments):
@@ -78,6 +81,7 @@ class Source:
         self.statements = sorted((self.position(node.lineno, node.col_offset) for node in nodes))
         self.blocks = {self.position(node.end_lineno, node.end_col_offset) for node in nodes if is_block(node)}
         self.nodes = nodes
+        self.entries = layout.entries_of(self)
 
     def position(self, line, offset):
         return line, len(self.lines[line - 1].encode()[:offset].decode()) + 1
@@ -131,16 +135,30 @@ def check_positions(source, phrases):
 def check_full_reading(source):
     phrases = reading_of(source.file, 1, "--detail", "full")
     check_round_trip(source.text, phrases)
+    following.follow(source.entries, phrases, (1, 1), "full", None)
     # Python 3.11's tokenize module can't read some rare names that its parser can.
     if not any(each.type == tokenize.ERRORTOKEN for each in source.tokens):
         check_positions(source, phrases)
 
 
+def checked_reading(source, cursor, detail, reach):
+    """With no reach, the level of detail has its own."""
+    phrases = reading_of(source.file, "%d:%d" % cursor, "--detail", detail, *([] if reach is None else ["--reach", reach]))
+    following.follow(source.entries, phrases, cursor, detail, REACHES[detail] if reach is None else reach)
+    return phrases
+
+
 def check_shortened_reading(source, rng):
-    """Each statement is either heard or in one summary, and the chosen one and its blocks are heard."""
+    """Tries one reading from the start of a statement, and one from anywhere at all."""
     cursor = rng.choice(source.statements)
-    options = "--detail", rng.choice(["brief", "normal", "full"]), "--reach", rng.choice([0, 1, 5, 40])
-    phrases = reading_of(source.file, "%d:%d" % cursor, *options)
+    check_counts(source, cursor, checked_reading(source, cursor, rng.choice([*REACHES]), rng.choice([0, 1, 5, 40])))
+    line = rng.randrange(len(source.lines))
+    cursor = line + 1, rng.randint(0, len(source.lines[line])) + 1
+    checked_reading(source, cursor, rng.choice([*REACHES]), rng.choice([None, None, 0, 2, 3]))
+
+
+def check_counts(source, cursor, phrases):
+    """Each statement is either heard or in one summary, and the chosen one and its blocks are heard."""
     left_out, heard = [], set()
     for phrase in phrases:
         if found := re.match(r"(\d+) statements? left out", phrase.words):

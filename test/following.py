@@ -1,0 +1,107 @@
+"""Follows a reading from top to bottom as a listener would, keeping track of the open blocks by the
+words alone, and checks each step against the file's layout."""
+import collections
+import re
+
+import layout
+import listener
+
+SUMMARY = re.compile(r"(\d+) statements? left out(, in \d+ branch(?:es)?)?(.*)")
+
+
+def counted(count, singular, plural):
+    return f"{count} {singular if count == 1 else plural}"
+
+
+def keyword_of(sentence):
+    """The reader's word that a sentence seems to begin with, if there is one."""
+    return listener.Words(sentence[0][2]).known(listener.VOCABULARY)
+
+
+class Follower:
+    def __init__(self, entries, wanted, detail):
+        self.left, self.wanted, self.detail = collections.deque(entries), wanted, detail
+        self.blocks = []  # each is [its end word, its first header, the header of its latest branch]
+        self.heard = {}  # the sentences of each entry
+
+    def check_place(self, entry, sounds_like_branch):
+        """The listener has to be right about which block an entry is in."""
+        assert sounds_like_branch == entry.is_branch, entry
+        believed = self.blocks[-1][1 if sounds_like_branch else 2] if self.blocks else None
+        assert believed is entry.parent, (entry, believed)
+
+    def hear_ending(self, phrase):
+        endings = phrase.words.split(", ")
+        for ending in endings:
+            while f"end {(block := self.blocks.pop())[0]}" != ending:
+                pass
+        assert (phrase.start, phrase.end) == (block[1].start, block[1].block_end), phrase
+        assert len(set(endings)) == 1, phrase  # Only the outermost kind is named.
+
+    def hear_summary(self, phrase):
+        _, branches, titles = SUMMARY.fullmatch(phrase.words).groups()
+        left_out = [self.left.popleft()]
+        while self.left and self.left[0].start < phrase.end:
+            left_out.append(self.left.popleft())
+        assert (phrase.start, phrase.end) == (left_out[0].start, left_out[-1].end), phrase
+        assert self.wanted.isdisjoint(left_out), phrase
+
+        # It stays in one block, and goes on until that ends or something is heard.
+        inside = set(left_out)
+        outermost = [entry for entry in left_out if entry.parent not in inside]
+        for entry in outermost:
+            self.check_place(entry, bool(branches))
+        if self.left and (following := self.left[0]) not in self.wanted:
+            assert following.parent not in inside, phrase
+            assert (following.parent, following.is_branch) != (outermost[0].parent, bool(branches)), phrase
+
+        expected = counted(sum(entry.is_statement for entry in left_out), "statement", "statements") + " left out"
+        if branches:
+            expected += f", in {counted(len(outermost), 'branch', 'branches')}"
+            self.blocks[-1][2] = "a branch that's left out"
+        assert phrase.words.removesuffix(titles) == expected, (phrase, expected)
+        assert re.fullmatch(self.titles_of(outermost), titles), phrase
+
+    def titles_of(self, entries):
+        blocks = [entry for entry in entries if entry.kind and self.detail != "brief"]
+        titles = [f"{block.kind} {'[^,]+' if block.name else 'block'}" for block in blocks[:3]]
+        if blocks[3:]:
+            titles.append(f"and {counted(len(blocks) - 3, 'more block', 'more blocks')}")
+        return f", including {', '.join(titles)}" if titles else ""
+
+    def hear_entry(self, sentences):
+        entry, keyword = self.left.popleft(), keyword_of(sentences[-1])
+        own_phrases = [phrase for sentence in sentences for number, phrase, _ in sentence if number == 0]
+        assert (own_phrases[0].start, own_phrases[-1].end) == (entry.start, entry.end), (entry, own_phrases)
+        assert entry in self.wanted, entry
+        self.heard[entry] = sentences
+
+        self.check_place(entry, keyword in listener.BRANCHES)
+        assert listener.BLOCKS.get(keyword) == entry.kind, (entry, keyword)
+        if entry.kind:
+            self.blocks.append([entry.kind, entry, entry])
+        elif entry.is_branch:
+            self.blocks[-1][2] = entry
+
+
+def follow(entries, phrases, cursor, detail, reach):
+    """Returns the sentences of each entry that's heard."""
+    chosen = layout.chosen_by(cursor, entries)
+    follower = Follower(entries, layout.to_be_heard(entries, chosen, reach), detail)
+    decorators, has_just_ended = [], False
+    for sentence in listener.sentences(phrases):
+        keyword, phrase = keyword_of(sentence), sentence[0][1]
+        if keyword == "end":
+            assert not has_just_ended, phrase
+            follower.hear_ending(phrase)
+        elif SUMMARY.match(phrase.words):
+            follower.hear_summary(phrase)
+        elif keyword == "decorator":
+            decorators.append(sentence)
+        else:
+            follower.hear_entry([*decorators, sentence])
+            decorators = []
+        has_just_ended = keyword == "end"
+    assert not (follower.left or decorators or has_just_ended)
+    assert [phrase for phrase in phrases if phrase.words.startswith("here, ")] == [follower.heard[chosen][0][0][1]]
+    return follower.heard

@@ -23,7 +23,7 @@
 - A statement of more than 20 operands and operators is split. Its parts are numbered from 1, and each is followed by those inside it.
 - All that's inside an f-string points to the whole f-string, since Python 3.11's positions there are unreliable.
 - Capitals are kept as written but not announced, so names or strings that differ only in them may sound alike. A run such as `xPlusY` is split into words if one of them needs "word" before it.
-- Below full detail, a name gets "word" only if it begins with one of the reader's words, so a name may sound like an expression.
+- Below full detail, a name gets "word" only if it begins with a digit or one of the reader's words, as `_1st`, `end_if` and `endIf` do. So a name may sound like an expression, but not like a header, the end of a block or a summary.
 - Below full detail, a string of more than three words loses its punctuation. It's cut after 12 words, or 4 at brief detail, and the reading says how many more it has.
 - A character in a string that has no name here and isn't a letter or a digit is said by its decimal code, as in "character 27".
 - A file with no statements is read as "no statements".

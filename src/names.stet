@@ -41,7 +41,8 @@ fn say_plain_name(name: Str, detail: Detail) -> Text {
   sounded = chunks.filter(chunk => not chunk.is_empty())
   if detail != :full and not sounded.is_empty() {
     spoken = sounded.join(" ")
-    return if is_reserved(sounded[0]) { "word {spoken}" } else { spoken }
+    is_misheard = is_reserved(heard_pieces(sounded[0])[0]) or sounded[0][0].is_digit()
+    return if is_misheard { "word {spoken}" } else { spoken }
   }
 
   var words = List<Text>()

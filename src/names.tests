@@ -23,10 +23,16 @@ test "a name can't pass for an operator or a grouping word" {
   expect say_name("word", :full) == "word word"
 }
 
-test "below full detail, a name is marked only if it begins with one of the reader's words" {
+test "below full detail, a name is marked only if it begins as the reader would" {
   expect say_name("end_if", :normal) == "word end if"
+  expect say_name("endIf", each(Detail.brief, :normal)) == "word endIf"
+  expect say_name("forEach", :normal) == "word forEach"
   expect say_name("_not_found", :normal) == "word not found"
   expect say_name("size_in_bytes", :normal) == "size in bytes"
+}
+
+test "a name can't pass for a summary when its underscores are silent" {
+  expect say_name("_2_statements_left_out", :normal) == "word 2 statements left out"
 }
 
 test "a number has no sign or bare point in it" {

@@ -16,6 +16,8 @@ COMPOUNDS = [
     ("@a\n\n{indent}@(b\n)\n{indent}def g():", [], []),
 ]
 SIMPLE = ["a", "b; c;", "d  # note", "e(\n\n)", "pass\n\n# note"]
+# These are simple too, but try to sound like a header, the end of a block or a summary.
+SIMPLE += ["end_if", "endIf", "_EndClass = 1", "ifA", "forEach(a)", "ELSE", "_1_statement_left_out"]
 
 
 def block(rng, depth):

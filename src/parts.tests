@@ -41,6 +41,15 @@ test "a long run goes on in further phrases" {
   ]
 }
 
+test "a phrase that stops before a sign doesn't point to what comes after it" {
+  expect phrases("a ** b ** c ** d ** -e")
+    == ["a ** b ** c ** d: a power b power c power d", " ** -e: continuing power negative e"]
+  expect phrases("a ** b ** -c ** -d")
+    == ["a ** b ** -c ** : a power b power negative c power", "-d: continuing negative d"]
+  expect phrases("--------a")[1] == "-a: continuing negative a"
+  expect phrases(`f"{--------a}"`).last() == `f"{--------a}": continuing negative a`
+}
+
 test "parts have positions even where Python's tree gives none" {
   expect phrases("from a . b.c.d import e")[1] == "a . b.c.d: where part 1 is a dot b dot c dot d"
   expect phrases("def f(a, /, b, *, c): 1").last_items(2)

@@ -66,7 +66,11 @@ pub fn from_right(span: Span, take left: Term, operator: Operator, take right: T
   match take right.form {
     :chain(inner) if inner.level == operator.level => {
       Chain { first, links, .. } = take inner
-      chain(span, left, [link(operator, first)] + links)
+
+      // A silent operand takes up no source, except in an f-string, where every span is the same.
+      is_silent = first.form is :nothing and right.span.start > span.start
+      end = if is_silent { right.span.start } else { first.span.end }
+      chain(span, left, [Link { operator, operand: first, end }] + links)
     }
     form => chain(span, left, [link(operator, Term { span: right.span, form })])
   }

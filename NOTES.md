@@ -4,6 +4,7 @@
 - **Does full detail leave out distant blocks?** SPEC.md doesn't say. Here it reads the whole file, so that every expression gets its wording, unless `--reach` asks for less.
 - **What counts as one statement?** Here it's whatever Python's ast module calls one, at any depth. So an `elif` counts, and an `else`, `except`, `finally`, `case` or decorator doesn't.
 - **How far does "the same wording" go?** Here grouping never rests on punctuation or capitals within a phrase, since a speech system may drop both. But a name that only sounds like one of the reader's words, as `thymes` or `notin` might, isn't detected.
+- **Which grouping words could the rules do without?** Here a "group" is needed if Python needs parentheses there, even where no other reading would make sense, as in `await (await x)`. An expression in an f-string is grouped as it would be in a call, and `with a as *b`, which parses but can't compile, gets a group too. The end of several blocks names only the outermost kind, once for each, though a mix of kinds could sometimes be shorter.
 
 ## Rules that must always hold
 1. At full detail, two expressions that are grouped differently never sound the same, whatever their names and strings are, and even when they're split into parts.

@@ -30,8 +30,12 @@ pub fn expression(source: Source, node: Node) -> Term {
     "Starred" => prefix(span, :star, field(source, node, "value"))
     "Attribute" =>
       terms.from_left(span, field(source, node, "value"), :dot, name(span, node.child("attr")))
-    "Subscript" =>
-      terms.from_left(span, field(source, node, "value"), :index, bare(source, node.child("slice")))
+    "Subscript" => terms.from_left(
+      span,
+      field(source, node, "value"),
+      :index,
+      index(source, node.child("slice")),
+    )
     "Slice" => slice(source, node)
     "Call" => call(span, field(source, node, "func"), call_arguments(source, node))
     "List" => display(span, :list, each_of(source, node.list("elts")))
@@ -144,6 +148,15 @@ fn conditions(source: Source, node: Node) -> List<Link> {
   if rest.kind != "IfExp" { return links + [link(:otherwise, expression(source, rest))] }
   links.push(link(:otherwise, field(source, rest, "body")))
   links + conditions(source, rest)
+}
+
+// In an index, a star makes a tuple as a comma does.
+fn index(source: Source, node: Node) -> Term {
+  if node.kind == "Tuple" and node.list("elts") is [only] and only.kind == "Starred" {
+    return expression(source, only)
+  }
+
+  bare(source, node)
 }
 
 fn slice(source: Source, node: Node) -> Term {
@@ -283,7 +296,11 @@ pub fn parameters(source: Source, node: Node) -> Term? {
 }
 
 fn parameter(source: Source, node: Node, fallback: read Node?) -> Term {
-  var links = annotation(source, node), span = node.span
+  var links = List<Link>(), span = node.span
+  if node.optional("annotation") is some(hint) {
+    links.push(link(:typed, expression(source, hint)))
+  }
+
   if fallback is some(value) and value.kind != "NoneType" {
     term = expression(source, value)
     span = span.through(term.span)
@@ -293,18 +310,14 @@ fn parameter(source: Source, node: Node, fallback: read Node?) -> Term {
   chain(span, name(node.span, node.child("arg")), links)
 }
 
-// A parameter such as *args.
+// A parameter such as *args. It's all one chain, even if its annotation has a star too.
 fn gathering(source: Source, symbol: Str, operator: Operator, node: Node) -> Term {
-  links: List<Link> = [link(operator, name(node.span, node.child("arg")))]
-  chain(source.with_prefix(symbol, node.span), nothing(node.span), links + annotation(source, node))
-}
-
-fn annotation(source: Source, node: Node) -> List<Link> {
+  var named = name(node.span, node.child("arg"))
   if node.optional("annotation") is some(hint) {
-    [link(:typed, expression(source, hint))]
-  } else {
-    []
+    named = terms.from_right(node.span, named, :typed, expression(source, hint))
   }
+
+  terms.from_right(source.with_prefix(symbol, node.span), nothing(node.span), operator, named)
 }
 
 fn f_string_pieces(source: Source, span: Span, node: Node) -> Term {

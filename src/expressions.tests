@@ -42,6 +42,7 @@ test "calls and indexes say where they end, if anything follows" {
   expect said("f((a, b))") == "f of tuple a comma b"
   expect said("a[1:, :n, ::2]") == "a at 1 onward comma up to n comma everything stepping 2"
   expect said("a[i,]") == "a at tuple i"
+  expect said(each("a[*i]", "a[*i,]")) == "a at star i"
 }
 
 test "displays and constants" {

@@ -22,6 +22,10 @@ test "definitions" {
     ]
 }
 
+test "a starred annotation needs no group" {
+  expect laid_out("def f(*a: *T): 1")[0] == "def f(*a: *T): function f taking star a typed star T"
+}
+
 test "an elif is a branch, and an if inside an else isn't" {
   expect laid_out("if a: 1\nelif b[:]: 2 # else\nelse:\n if c: 3") == [
     "if a: if a",

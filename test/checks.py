@@ -16,6 +16,7 @@ from bisect import bisect_left
 import following
 import layout
 import listener
+import needless
 
 Phrase = collections.namedtuple("Phrase", "start end words")
 REACHES = {"brief": 0, "normal": 5, "full": None}
@@ -135,6 +136,7 @@ def check_positions(source, phrases):
 def check_full_reading(source):
     phrases = reading_of(source.file, 1, "--detail", "full")
     check_round_trip(source.text, phrases)
+    needless.check(phrases)
     following.follow(source.entries, phrases, (1, 1), "full", None)
     # Python 3.11's tokenize module can't read some rare names that its parser can.
     if not any(each.type == tokenize.ERRORTOKEN for each in source.tokens):

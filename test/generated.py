@@ -10,13 +10,18 @@ import listener
 OPERATORS = "+ - * @ / // % ** << >> | ^ & and or < <= > >= == != is in".split() + ["is not", "not in"]
 FORMS = [f"$ {operator} $" for operator in OPERATORS] + """-$; +$; ~$; not $; await $; yield $;
     yield $, $; yield from $; n := $; $ if $ else $; $ < $ < $; $ or $ or $; $.a; $(); $($); $($, $);
-    $(*$, k=$, **$); $[$]; $[$, $]; $[$:]; $[:$]; $[$:$:$]; $[$::$,]; [$]; [$, *$]; ($,); ($, $); {$};
+    $(*$, k=$, **$); $[$]; $[$, $]; $[$:]; $[:$]; $[$:$:$]; $[$::$,]; $[*$]; [$]; [$, *$]; ($,); ($, $); {$};
     {$: $, **$}; [$ for i in $ if $]; {$: $ for i, j in $}; ($ for i in $); $($ for i in $);
     lambda: $; lambda i=$, *j: $""".split(";")
 FORMS = [form.strip() for form in FORMS]
 
 WORDS = sorted({word for phrase in listener.VOCABULARY for word in phrase.split()}
     | {"word", "underscore", "dunder", "unquote", "where", "continuing", "here", "repeated", "x"})
+
+STATEMENTS = """$; x = $; x = y = $, $; x += $; x: $ = $; return $; del x[$], y; raise $ from $; assert $, $;
+    if $: 0; while $: 0; for x, y in $: 0; with $: 0; with $ as x, $: 0; class C($, k=$): 0;
+    def f(x: $ = $, *y: *$, **z: $) -> $: 0; @$\ndef f(): 0; try: 0\nexcept $ as x: 0;
+    match $:\n case x if $: 0""".split(";")
 
 
 def filled(form, operands):
@@ -32,6 +37,12 @@ def every_pair():
             operands = list("pqrs")
             operands[place] = filled(inner, "wxyz")
             yield f"{filled(outer, operands)}, z, {filled(outer, operands)}"
+
+
+def every_statement():
+    """Each form in the places of each statement."""
+    for statement, form in itertools.product(STATEMENTS, FORMS):
+        yield statement.strip().replace("$", filled(form, "wxyz"))
 
 
 def misleading_atom(rng):
@@ -57,5 +68,6 @@ def check(expressions):
 
 
 check(every_pair())
+check(every_statement())
 rng = random.Random(1)
 check(random_expression(rng, rng.randint(1, 6)) for _ in range(1500))

@@ -180,7 +180,7 @@ def write_operand(kind, value, in_pattern):
         return write_f_string(value)
     if kind == "index" and len(value) == 1 and value[0][0] == "tuple":
         return f"[{write(value[0][1])},]"
-    if kind == "group" and value[0] == ("operator", "star"):  # as in `*args: *Types`
+    if kind == "group" and value[0] == ("operator", "star"):  # as in `with a as *b`
         return write(value)
     forms = {"index": "[%s]", "list": "[%s]", "tuple": "((%s,))", "set": "{%s}", "dictionary": "{%s}"}
     return (forms | {"lambda": "(lambda %s)"}).get(kind, "(%s)") % write(value, in_pattern)
@@ -235,6 +235,22 @@ def parts_of(sentence):
     return parts
 
 
+def items_of(sentence):
+    """Returns a statement's keyword, if it has one, and its items with the parts put back."""
+    parts = parts_of(sentence)
+    keyword = parts[0][0][1] if parts[0][0][0] == "operator" else None
+    return keyword, list(with_parts(parts[0], parts, keyword == "case"))
+
+
+def write_line(keyword, items):
+    line = write(items, keyword == "case")
+    if BLOCKS.get(keyword) in ("function", "class"):
+        head, *result = cut_before(items, ("returning",))
+        has_list = operators_in(head) & {"taking", "inheriting"}
+        line = write(head) + (")" if has_list else "()") + "".join(map(write, result))
+    return line.strip() + ":" * (keyword in BLOCKS or keyword in BRANCHES)
+
+
 def to_python(phrases):
     lines, blocks = [], []
     for sentence in sentences(phrases):
@@ -243,16 +259,9 @@ def to_python(phrases):
                 while f"end {blocks.pop()}" != ending:
                     pass
             continue
-        parts = parts_of(sentence)
-        keyword = parts[0][0][1] if parts[0][0][0] == "operator" else None
-        items = list(with_parts(parts[0], parts, keyword == "case"))
-        line = write(items, keyword == "case")
-        if BLOCKS.get(keyword) in ("function", "class"):
-            head, *result = cut_before(items, ("returning",))
-            has_list = operators_in(head) & {"taking", "inheriting"}
-            line = write(head) + (")" if has_list else "()") + "".join(map(write, result))
+        keyword, items = items_of(sentence)
         indent = 2 * len(blocks) - {"case": 1}.get(keyword, 2 * (keyword in BRANCHES))
-        lines.append(" " * indent + line.strip() + ":" * (keyword in BLOCKS or keyword in BRANCHES))
+        lines.append(" " * indent + write_line(keyword, items))
         if keyword in BLOCKS:
             blocks.append(BLOCKS[keyword])
     return "\n".join(lines)

@@ -21,7 +21,10 @@
 - The cursor chooses a statement or a header, and not a piece of one. Between statements it chooses the next, in a comment beside one it chooses that one, and after them all it chooses the last. A position that's more than one column past the end of its line is refused.
 - Reach is counted from the first and last lines of the cursor's statement. A statement that has a line within reach is read whole.
 - A summary stays inside one block. Above brief detail it names up to three of the outermost blocks that it stands for, and counts the rest. One that stands for later branches of a statement says how many they are.
-- A statement of more than 20 operands and operators is split. Its parts are numbered from 1, and each is followed by those inside it.
+- Parts are named from the inside out, by size. That counts operands and operators, and a part as one. A statement's outermost run of operators has room for 20, and each run inside it for 16. So `f(a+b+c) + g(a+b+c) + d`, which has 17, is split after `x =` and not by itself, and a statement of 16 or fewer is never split. At brief detail, sizes are taken after what's in brackets has been counted.
+- If a run is over its room, its operands of 5 or more are named until it fits, the largest first, and the earliest of equals. If it wouldn't fit even with all of those named, only those over 16 are.
+- A statement or a part that's still over 20 goes on in further phrases. Each has as many operators with their operands as fit in 20, and at least one.
+- A statement's parts are numbered from 1, and each is followed by those inside it.
 - All that's inside an f-string points to the whole f-string, since Python 3.11's positions there are unreliable.
 - Capitals are kept as written but not announced, so names or strings that differ only in them may sound alike. A run such as `xPlusY` is split into words if one of them needs "word" before it.
 - Below full detail, a name gets "word" only if it begins with a digit or one of the reader's words, as `_1st`, `end_if` and `endIf` do. So a name may sound like an expression, but not like a header, the end of a block or a summary.

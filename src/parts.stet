@@ -4,8 +4,8 @@ import ./source { Span }
 import ./terms { Chain, Link, Term, nothing }
 
 pub data Limits {
-  part: Int = 16,          // the largest operand that's said where it stands
-  phrase: Int = 20,        // a little more, so that `x = …` alone never makes a part
+  part: Int = 16,          // the room that a chain has, if it's inside another
+  phrase: Int = 20,        // the room of the outermost, so that `x = …` fits around a full operand
   smallest_part: Int = 5,  // naming less than this would take more words than it moves
 }
 

@@ -6,14 +6,32 @@ import ./wording
 const small = Limits { part: 5, phrase: 7, smallest_part: 3 }
 
 // Gives each phrase of a statement as its source and its words.
-fn phrases(code: Str) -> List<Text> {
-  split(outline.entries_of(syntax.parse(code))[0].terms[0], small).map(piece => {
+fn phrases(code: Str, limits: Limits = small) -> List<Text> {
+  split(outline.entries_of(syntax.parse(code))[0].terms[0], limits).map(piece => {
     "{code[piece.term.span.start..piece.term.span.end]}: {wording.words_of_piece(piece, :full)}"
   })
 }
 
 test "a statement that fits isn't split" {
   expect phrases("x = a * b + c") == ["x = a * b + c: x gets a times b plus c"]
+}
+
+// Gives the source of each phrase after the first, at the real limits.
+fn split_off(code: Str) -> List<Text> {
+  phrases(code, Limits {})[1..].map(phrase => "{phrase.cut(':').0}")
+}
+
+test "the outermost run has room for 20, and one inside it for 16" {
+  expect split_off("f(a+b+c) + g(a+b+c) + -d * e").is_empty()
+  expect split_off("f(a+b+c) + g(a+b+c) + d.d * e") == ["f(a+b+c)"]
+  expect split_off("x = f(a+b+c) + g(a+-b) + d").is_empty()
+  expect split_off("x = f(a+b+c) + g(a+b+c) + d") == ["f(a+b+c)"]
+}
+
+test "an operand of less than 5 isn't named, and nor is one that wouldn't make its run fit" {
+  expect split_off("a*b*c + a*-b + a*-b + a*-b + d") == ["a*b*c"]
+  expect split_off("a*-b + a*-b + a*-b + a*-b + d") == [" + d"]
+  expect split_off("a*b*c + a*-b + a*-b + a*-b + a*-b + d") == [" + a*-b + d"]
 }
 
 test "the largest operand is named first, and a part needs no group" {

@@ -17,6 +17,7 @@ import following
 import layout
 import listener
 import needless
+import trees
 
 Phrase = collections.namedtuple("Phrase", "start end words")
 REACHES = {"brief": 0, "normal": 5, "full": None}
@@ -137,7 +138,9 @@ def check_full_reading(source):
     phrases = reading_of(source.file, 1, "--detail", "full")
     check_round_trip(source.text, phrases)
     needless.check(phrases)
-    following.follow(source.entries, phrases, (1, 1), "full", None)
+    for sentences in following.follow(source.entries, phrases, (1, 1), "full", None).values():
+        for sentence in sentences:
+            trees.check_split(sentence)
     # Python 3.11's tokenize module can't read some rare names that its parser can.
     if not any(each.type == tokenize.ERRORTOKEN for each in source.tokens):
         check_positions(source, phrases)

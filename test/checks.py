@@ -3,7 +3,6 @@ import ast
 import collections
 import importlib.util
 import io
-import keyword
 import os
 import random
 import re
@@ -17,7 +16,8 @@ import following
 import layout
 import listener
 import needless
-import trees
+import phrasing
+from phrasing import is_name
 
 Phrase = collections.namedtuple("Phrase", "start end words")
 REACHES = {"brief": 0, "normal": 5, "full": None}
@@ -69,7 +69,7 @@ def check_round_trip(text, phrases):
 
 
 class Source:
-    """A file's tokens and statements, at positions that count characters from 1."""
+    """A file's tokens, statements and full reading, at positions that count characters from 1."""
 
     def __init__(self, file):
         self.file = file
@@ -84,6 +84,11 @@ class Source:
         self.blocks = {self.position(node.end_lineno, node.end_col_offset) for node in nodes if is_block(node)}
         self.nodes = nodes
         self.entries = layout.entries_of(self)
+        self.strings = phrasing.strings_in(self)
+        # Python 3.11's tokenize module can't read some rare names that its parser can.
+        self.has_good_tokens = not any(each.type == tokenize.ERRORTOKEN for each in self.tokens)
+        self.full_reading = reading_of(file, 1, "--detail", "full")
+        self.in_full = following.follow(self.entries, self.full_reading, (1, 1), "full", None)
 
     def position(self, line, offset):
         return line, len(self.lines[line - 1].encode()[:offset].decode()) + 1
@@ -97,10 +102,6 @@ class Source:
 
 def is_block(node):
     return hasattr(node, "body") or isinstance(node, ast.Match)
-
-
-def is_name(word):
-    return word.isidentifier() and not keyword.iskeyword(word) and word not in ("match", "case")
 
 
 def names_heard(items, parts, in_f_strings, is_hidden=False):
@@ -135,22 +136,26 @@ def check_positions(source, phrases):
 
 
 def check_full_reading(source):
-    phrases = reading_of(source.file, 1, "--detail", "full")
-    check_round_trip(source.text, phrases)
-    needless.check(phrases)
-    for sentences in following.follow(source.entries, phrases, (1, 1), "full", None).values():
-        for sentence in sentences:
-            trees.check_split(sentence)
-    # Python 3.11's tokenize module can't read some rare names that its parser can.
-    if not any(each.type == tokenize.ERRORTOKEN for each in source.tokens):
-        check_positions(source, phrases)
+    check_round_trip(source.text, source.full_reading)
+    needless.check(source.full_reading)
+    phrasing.check(source, source.in_full, "full")
+    if source.has_good_tokens:
+        check_positions(source, source.full_reading)
 
 
 def checked_reading(source, cursor, detail, reach):
     """With no reach, the level of detail has its own."""
     phrases = reading_of(source.file, "%d:%d" % cursor, "--detail", detail, *([] if reach is None else ["--reach", reach]))
-    following.follow(source.entries, phrases, cursor, detail, REACHES[detail] if reach is None else reach)
+    heard = following.follow(source.entries, phrases, cursor, detail, REACHES[detail] if reach is None else reach)
+    phrasing.check(source, heard, detail)
     return phrases
+
+
+def check_whole_readings(source):
+    """Has every statement read at every level of detail."""
+    check_full_reading(source)
+    for detail in "brief", "normal":
+        checked_reading(source, (1, 1), detail, len(source.lines))
 
 
 def check_shortened_reading(source, rng):
@@ -186,15 +191,15 @@ def check_file(path):
     """Returns how many statements it checked. Some of Python's own test files aren't valid."""
     warnings.simplefilter("ignore")
     try:
-        ast.parse(path.read_bytes())
+        if not ast.parse(path.read_bytes()).body:
+            return 0
     except (SyntaxError, ValueError):
         return 0
-    source = Source(path.read_bytes())
     try:
-        if source.statements:
-            check_full_reading(source)
-            for seed in range(2):
-                check_shortened_reading(source, random.Random(f"{path.name} {seed}"))
+        source = Source(path.read_bytes())
+        check_whole_readings(source)
+        for seed in range(2):
+            check_shortened_reading(source, random.Random(f"{path.name} {seed}"))
     except AssertionError as error:
         raise AssertionError(f"{path}: {error}") from error
     return len(source.statements)

@@ -5,12 +5,9 @@ import re
 
 import layout
 import listener
+from speaker import counted, say_name
 
-SUMMARY = re.compile(r"(\d+) statements? left out(, in \d+ branch(?:es)?)?(.*)")
-
-
-def counted(count, singular, plural):
-    return f"{count} {singular if count == 1 else plural}"
+SUMMARY = re.compile(r"(\d+) statements? left out(, in \d+ branch)?")
 
 
 def keyword_of(sentence):
@@ -39,7 +36,7 @@ class Follower:
         assert len(set(endings)) == 1, phrase  # Only the outermost kind is named.
 
     def hear_summary(self, phrase):
-        _, branches, titles = SUMMARY.fullmatch(phrase.words).groups()
+        branches = SUMMARY.match(phrase.words)[2]
         left_out = [self.left.popleft()]
         while self.left and self.left[0].start < phrase.end:
             left_out.append(self.left.popleft())
@@ -59,12 +56,11 @@ class Follower:
         if branches:
             expected += f", in {counted(len(outermost), 'branch', 'branches')}"
             self.blocks[-1][2] = "a branch that's left out"
-        assert phrase.words.removesuffix(titles) == expected, (phrase, expected)
-        assert re.fullmatch(self.titles_of(outermost), titles), phrase
+        assert phrase.words == expected + self.titles_of(outermost), phrase
 
     def titles_of(self, entries):
         blocks = [entry for entry in entries if entry.kind and self.detail != "brief"]
-        titles = [f"{block.kind} {'[^,]+' if block.name else 'block'}" for block in blocks[:3]]
+        titles = [f"{block.kind} {say_name(block.name, self.detail) if block.name else 'block'}" for block in blocks[:3]]
         if blocks[3:]:
             titles.append(f"and {counted(len(blocks) - 3, 'more block', 'more blocks')}")
         return f", including {', '.join(titles)}" if titles else ""

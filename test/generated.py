@@ -2,6 +2,7 @@
 """Checks readings of made-up expressions, with names and strings that imitate the reader's words."""
 import itertools
 import keyword
+import multiprocessing
 import random
 
 import checks
@@ -49,6 +50,7 @@ def misleading_atom(rng):
     words = rng.choices(WORDS, k=rng.randint(1, 3))
     name = rng.choice(["_".join(words), "".join(map(str.title, words)), f"__{words[0]}__", f"{words[0]}1"])
     string = repr("".join(word + rng.choice([" ", " ", "", ", ", "\n", "'", "--1"]) for word in words))
+    string = repr(" ".join(rng.choices(WORDS, k=rng.randint(3, 14)))) if rng.random() < 0.1 else string
     others = [string, f"b{string}", "(1e-5)", "(0xe)", "(1.)", "[]", "...", "f'{x!r:>{y}} end'"]
     return rng.choice(others) if keyword.iskeyword(name) or rng.random() < 0.3 else name
 
@@ -57,17 +59,18 @@ def random_expression(rng, depth):
     if depth == 0 or rng.random() < 0.15:
         return misleading_atom(rng)
     if depth < 3 and rng.random() < 0.1:  # long enough to go on over several phrases
-        form = rng.choice([" + ", " ** ", " and ", " < ", ", "]).join("$" * rng.randint(8, 30))
+        form = rng.choice([" + ", " ** ", " ** -", " and ", " < ", ", "]).join("$" * rng.randint(8, 30))
     else:
         form = rng.choice(FORMS)
     return filled(form, [random_expression(rng, depth - 1) for _ in range(form.count("$"))])
 
 
-def check(expressions):
-    checks.check_full_reading(checks.Source("\n".join(expressions).encode()))
+def check(lines):
+    checks.check_whole_readings(checks.Source("\n".join(lines).encode()))
 
 
-check(every_pair())
-check(every_statement())
-rng = random.Random(1)
-check(random_expression(rng, rng.randint(1, 6)) for _ in range(1500))
+if __name__ == "__main__":
+    rng = random.Random(1)
+    lines = [*(random_expression(rng, rng.randint(1, 6)) for _ in range(1500)), *every_pair(), *every_statement()]
+    with multiprocessing.Pool() as pool:
+        pool.map(check, [lines[at::8] for at in range(8)], chunksize=1)

@@ -7,7 +7,7 @@ import sysconfig
 import checks
 
 awkward = checks.Source((pathlib.Path(__file__).parent / "awkward.txt").read_bytes())
-checks.check_full_reading(awkward)
+checks.check_whole_readings(awkward)
 for seed in range(60):
     checks.check_shortened_reading(awkward, random.Random(seed))
 

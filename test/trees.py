@@ -94,9 +94,3 @@ def pieces_of(tree):
 def whole_tree(sentence):
     parts = listener.parts_of(sentence)
     return tree_of(parts[0], parts)
-
-
-def check_split(sentence):
-    """The parts that are named, and the places where phrases are cut, are just those of the rule."""
-    for (number, phrase, words), piece in zip(sentence, pieces_of(whole_tree(sentence)), strict=True):
-        assert (number, tree_of(listener.hear(words), {})) == (piece.number, piece.tree), phrase

@@ -1,0 +1,109 @@
+"""Checks the words and the range of each phrase that's heard, at any level of detail."""
+import ast
+import itertools
+import keyword
+import tokenize
+import unicodedata
+from bisect import bisect_left
+
+import listener
+import speaker
+import trees
+
+
+def as_heard(value):
+    return listener.as_heard(value.decode("latin-1")).encode("latin-1") if isinstance(value, bytes) else listener.as_heard(value)
+
+
+def strings_in(source):
+    """Lists (position, value). Those in an f-string have its position."""
+    strings, pending = [], [(ast.parse(source.text), None)]
+    while pending:
+        node, position = pending.pop()
+        if isinstance(node, (ast.Constant, ast.JoinedStr)):
+            position = position or source.position(node.lineno, node.col_offset)
+        if isinstance(node, ast.Constant) and isinstance(node.value, (str, bytes)):
+            strings.append((position, node.value))
+        pending += [(child, position) for child in ast.iter_child_nodes(node)][::-1]
+    return sorted(strings, key=lambda each: each[0])
+
+
+def with_written_strings(tree, written):
+    """A listener can't tell "aB" from "a B", but they're one word and two, so the source is asked."""
+    if isinstance(tree, trees.Run):
+        return trees.with_operands(tree, [with_written_strings(each, written) for each in trees.operands_of(tree)])
+    if tree and tree[0] == "string":
+        heard = as_heard(ast.literal_eval(tree[1]))
+        if not heard:  # f"" has no string in Python's tree.
+            return "string", heard
+        return "string", written.pop(next(at for at, value in enumerate(written) if as_heard(value) == heard))
+    return tree
+
+
+def is_name(word):
+    return word.isidentifier() and not keyword.iskeyword(word) and word not in ("match", "case")
+
+
+def operands_written(tokens):
+    for is_string, run in itertools.groupby(tokens, lambda each: each.type == tokenize.STRING):
+        for each in [next(run)] if is_string else run:
+            if each.type in (tokenize.STRING, tokenize.NUMBER):
+                yield tokenize.tok_name[each.type].lower()
+            elif is_name(name := unicodedata.normalize("NFKC", each.string)):
+                yield name
+
+
+def operands_meant(tree, parts, in_f_strings, is_hidden=False):
+    """Yields what a phrase stands for, said or not, and notes which parts are in an f-string."""
+    match tree:
+        case trees.Run(_, first, links):
+            yield from operands_meant(first, parts, in_f_strings, is_hidden)
+            for operator, operand in links:
+                inside = list(operands_meant(operand, parts, in_f_strings, is_hidden or operator == "formatted"))
+                yield from ["string"] if operator == "formatted" else inside
+        case speaker.Counted(_, contents):
+            yield from operands_meant(contents, parts, in_f_strings, is_hidden)
+        case "part", number:
+            if is_hidden:
+                in_f_strings.add(number)
+            for each in parts[number]:
+                yield from operands_meant(each.tree, parts, in_f_strings, is_hidden)
+        case "name", name:
+            yield from filter(is_name, [listener.written_name(name)])
+        case kind, _:
+            yield kind
+
+
+def is_balanced(tokens):
+    steps = [(each.string in "([{") - (each.string in ")]}") for each in tokens if each.type == tokenize.OP]
+    return sum(steps) == 0 and min(itertools.accumulate(steps), default=0) >= 0
+
+
+def check_ranges(source, phrases, pieces):
+    """A range has just the operands that its phrase stands for. The phrases of one part or statement
+    follow each other with no gap, and together close each bracket that they open."""
+    parts = {number: list(run) for number, run in itertools.groupby(pieces, lambda piece: piece.number)}
+    in_f_strings, left = set(), iter(phrases)
+    for number, own_pieces in parts.items():
+        own = [next(left) for _ in own_pieces]
+        for phrase, piece in zip(own, own_pieces):
+            meant = list(operands_meant(piece.tree, parts, in_f_strings, number in in_f_strings))
+            assert list(operands_written(source.tokens_in(phrase))) == (["string"] if number in in_f_strings else meant), phrase
+            assert {phrase.start, phrase.end} <= source.edges, phrase
+        assert number in in_f_strings or all(a.end == b.start for a, b in itertools.pairwise(own)), own
+        assert is_balanced(source.tokens_in(own[0]._replace(end=own[-1].end))), own
+
+
+def check(source, heard, detail):
+    """`heard` has the sentences of each entry in a reading."""
+    for entry, sentences in heard.items():
+        first, last = (bisect_left(source.strings, place, key=lambda each: each[0]) for place in (entry.start, entry.end))
+        written = [value for _, value in source.strings[first:last]]
+        for sentence, in_full in zip(sentences, source.in_full[entry], strict=True):
+            tree = with_written_strings(trees.whole_tree(in_full), written)
+            pieces = trees.pieces_of(speaker.gist_of(tree) if detail == "brief" else tree)
+            phrases = [phrase for _, phrase, _ in sentence]
+            expected = [speaker.say_piece(piece, detail) for piece in pieces]
+            assert [phrase.words.removeprefix("here, ") for phrase in phrases] == expected, (phrases, expected)
+            if source.has_good_tokens:
+                check_ranges(source, phrases, pieces)

@@ -1,6 +1,7 @@
 // Lays a file out as a flat list of its simple statements and headers, in the order they're
 // written.
 import ./expressions { arguments, bare, expression, field, name, optional_field, parameters }
+import ./nesting { adds_within, belongs_at, is_nested }
 import ./operators { Operator }
 import ./patterns { pattern }
 import ./source { Source, Span }
@@ -33,13 +34,21 @@ pub fn Entry.span(self) -> Span { @terms[0].span.through(@terms[@terms.size - 1]
 data Place { depth: Size, parent: Size? }
 
 pub fn entries_of(file: File) -> List<Entry> {
+  claim is_nested(result)
+
   var entries = List<Entry>()
   add_block(file.source, file.module.list("body"), Place { depth: 0, parent: none }, edit entries)
   entries
 }
 
 fn add_block(source: Source, nodes: [Node], place: Place, edit entries: List<Entry>) {
+  proved require is_nested(entries)
+  proved require belongs_at(entries, entries.size, 2 * place.depth, place.parent)
+  claim is_nested(entries) and adds_within(old entries, entries, 2 * place.depth)
+
   for node in nodes {
+    invariant is_nested(entries) and adds_within(old entries, entries, 2 * place.depth)
+
     Place { depth, parent } = place
     if block_word(node.kind) is not some(word) {
       terms: List<Term> = [simple_statement(source, node)]
@@ -72,12 +81,20 @@ fn block_word(kind: Str) -> Str? {
 }
 
 fn add_branches(source: Source, node: Node, place: Place, edit entries: List<Entry>) {
+  proved require is_nested(entries)
+  proved require belongs_at(entries, entries.size, 2 * place.depth + 1, place.parent)
+  claim is_nested(entries) and adds_within(old entries, entries, 2 * place.depth + 1)
+
   for case in node.list("cases") {
+    invariant is_nested(entries) and adds_within(old entries, entries, 2 * place.depth + 1)
+
     header = header_at(source, next_keyword(source, "case", entries), case_links(source, case))
     add_branch(source, :branch, header, case.list("body"), place, edit entries)
   }
 
   for handler in node.list("handlers") {
+    invariant is_nested(entries) and adds_within(old entries, entries, 2 * place.depth + 1)
+
     caught = caught_by(source, handler, is_star: node.kind == "TryStar")
     header = header_at(source, handler.span.start, [link(:except_block, caught)])
     add_branch(source, :branch, header, handler.list("body"), place, edit entries)
@@ -90,6 +107,8 @@ fn add_branches(source: Source, node: Node, place: Place, edit entries: List<Ent
   }
 
   for (keyword, field_name) in [(Operator.else_block, "orelse"), (:finally_block, "finalbody")] {
+    invariant is_nested(entries) and adds_within(old entries, entries, 2 * place.depth + 1)
+
     if node.list(field_name).is_empty() { continue }
     start = next_keyword(source, keyword.words, entries)
     header = header_at(source, start, [link(keyword, silence_at(start))])
@@ -105,6 +124,10 @@ fn add_branch(
   place: Place,
   edit entries: List<Entry>,
 ) {
+  proved require is_nested(entries) and role.is_branch
+  proved require belongs_at(entries, entries.size, 2 * place.depth + 1, place.parent)
+  claim is_nested(entries) and adds_within(old entries, entries, 2 * place.depth + 1)
+
   inside = Place { depth: place.depth + 1, parent: entries.size }
   entries.push(Entry {
     role,

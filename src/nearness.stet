@@ -48,6 +48,13 @@ pub fn heard_entries(entries: [Entry], focus: Size, is_near: [Bool]) -> List<Boo
     if result[at] and entry.parent is some(parent) { result[parent] }
   }
 
+  // Nothing else is heard.
+  claim every at in 0..entries.size {
+    if result[at] and at != focus and not is_near[at] {
+      any inside, entry in entries { entry.parent == at and result[inside] }
+    }
+  }
+
   var is_heard = copy is_near
   is_heard[focus] = true
   for at, entry in reverse entries {

@@ -31,3 +31,30 @@ pub spec fn is_header_of(header: Entry, own_rank: Int) -> Bool {
 pub spec fn adds_within(before: [Entry], after: [Entry], lowest: Int) -> Bool {
   before.is_prefix_of(after) and every at in before.size..after.size { rank(after[at]) >= lowest }
 }
+
+// Whether the entry at `at` is in a header's block or among its branches, at any depth.
+pub spec fn encloses(entries: [Entry], header: Int, at: Int) -> Bool {
+  0 <= header < at < entries.size
+    and every inside in header + 1..at + 1 { rank(entries[inside]) > rank(entries[header]) }
+}
+
+pub spec fn has_heard_parent(entry: Entry, is_heard: [Bool]) -> Bool {
+  if entry.parent is some(parent) { parent < is_heard.size and is_heard[parent] } else { true }
+}
+
+pub spec fn has_all_headers(entries: [Entry], is_heard: [Bool]) -> Bool {
+  is_heard.size == entries.size and every at, entry in entries {
+    if is_heard[at] { has_heard_parent(entry, is_heard) }
+  }
+}
+
+pub proof fn outer_header_is_heard(entries: [Entry], is_heard: [Bool], header: Int, at: Int) {
+  require is_nested(entries), has_all_headers(entries, is_heard)
+  require encloses(entries, header, at), has_heard_parent(entries[at], is_heard)
+  decreases at
+  claim is_heard[header]
+
+  if entries[at].parent is some(parent) and parent > header {
+    outer_header_is_heard(entries, is_heard, header, parent)
+  }
+}

@@ -1,6 +1,9 @@
 // Gathers the entries that a reading leaves out, and says how many statements they are.
+part proofs/summaries
+
 import ./detail { Detail }
 import ./names
+import ./nesting { has_all_headers, has_heard_parent, is_nested, rank }
 import ./outline { Entry }
 
 const most_named_blocks = 3
@@ -10,6 +13,7 @@ pub data Stretch { from: Size, to: Size, is_heard: Bool }
 
 pub fn stretches_of(entries: [Entry], is_heard: [Bool]) -> List<Stretch> {
   require is_heard.size == entries.size
+  proved require is_nested(entries) and has_all_headers(entries, is_heard)
 
   // Each entry is in exactly one stretch, in order, and a summary stands for none that's heard.
   claim covers(result, entries.size)
@@ -19,9 +23,14 @@ pub fn stretches_of(entries: [Entry], is_heard: [Bool]) -> List<Stretch> {
   claim result.sum(stretch => summarized(entries, stretch))
     == unheard(entries, is_heard, entries.size)
 
+  // A summary stays inside one block, whose header is heard, and goes as far as it can.
+  claim every stretch in result { fills_its_block(entries, is_heard, stretch) }
+
   var stretches = List<Stretch>(), from = 0
   while from < entries.size {
     invariant covers(stretches, from) and from <= entries.size
+    invariant from == entries.size or has_heard_parent(entries[from], is_heard)
+    invariant every stretch in stretches { fills_its_block(entries, is_heard, stretch) }
 
     var to = from + 1
     while not is_heard[from]
@@ -31,10 +40,12 @@ pub fn stretches_of(entries: [Entry], is_heard: [Bool]) -> List<Stretch> {
       invariant unheard(entries, is_heard, to)
         == unheard(entries, is_heard, from)
           + summarized(entries, Stretch { from, to, is_heard: is_heard[from] })
+      invariant every at in from..to { rank(entries[at]) >= rank(entries[from]) }
 
       to += 1
     }
 
+    proof ends_with_its_block(entries, is_heard, Stretch { from, to, is_heard: is_heard[from] })
     stretches.push(Stretch { from, to, is_heard: is_heard[from] })
     from = to
   }
@@ -42,17 +53,36 @@ pub fn stretches_of(entries: [Entry], is_heard: [Bool]) -> List<Stretch> {
   stretches
 }
 
-spec fn covers(stretches: [Stretch], size: Int) -> Bool {
+pub spec fn covers(stretches: [Stretch], size: Int) -> Bool {
   if stretches.is_empty() { return size == 0 }
   stretches[0].from == 0
     and stretches[stretches.size - 1].to == size
     and every at in 1..stretches.size { stretches[at].from == stretches[at - 1].to }
 }
 
-spec fn is_uniform(stretch: Stretch, is_heard: [Bool]) -> Bool {
+pub spec fn is_uniform(stretch: Stretch, is_heard: [Bool]) -> Bool {
   stretch.from < stretch.to <= is_heard.size
     and (stretch.to == stretch.from + 1 or not stretch.is_heard)
     and every at in stretch.from..stretch.to { is_heard[at] == stretch.is_heard }
+}
+
+pub spec fn fills_its_block(entries: [Entry], is_heard: [Bool], stretch: Stretch) -> Bool {
+  Stretch { from, to, .. } = stretch
+  if not (from < to <= entries.size and is_heard.size == entries.size) { return false }
+  has_heard_parent(entries[from], is_heard)
+    and every at in from..to { is_in_same_block(entries, from, at) }
+    and (is_heard[from]
+      or to == entries.size
+      or is_heard[to]
+      or not is_in_same_block(entries, from, to))
+}
+
+// Whether an entry stands beside the one at `from`, or under a header that's no earlier.
+pub spec fn is_in_same_block(entries: [Entry], from: Int, at: Int) -> Bool {
+  if not (0 <= from <= at < entries.size) { return false }
+  (first, later) = (entries[from], entries[at])
+  (later.parent == first.parent and later.role.is_branch == first.role.is_branch)
+    or (later.parent is some(parent) and parent >= from)
 }
 
 spec fn summarized(entries: [Entry], stretch: Stretch) -> Int {

@@ -1,4 +1,5 @@
 // Puts a whole reading together, a phrase at a time.
+import ./blocks
 import ./detail { Detail }
 import ./gist
 import ./nearness
@@ -27,7 +28,10 @@ pub fn read(file: File, request: Request) -> List<Phrase> {
   var phrases = List<Phrase>(), open = List<Block>()
   for stretch in summaries.stretches_of(entries, is_heard) {
     entry = entries[stretch.from]
-    if end_blocks(edit open, entry) is some(ending) { phrases.push(ending) }
+    if blocks.end_blocks(edit open, entry) is some(ending) {
+      phrases.push(Phrase { span: ending.span, words: ending.words() })
+    }
+
     if not stretch.is_heard {
       span = entry.span().through(entries[stretch.to - 1].span())
       words = summaries.summary_of(entries[stretch.from..stretch.to], request.detail)
@@ -50,15 +54,6 @@ fn phrases_of(term: Term, detail: Detail) -> List<Phrase> {
     span: piece.term.span,
     words: wording.words_of_piece(piece, detail),
   })
-}
-
-// Ends the open blocks that `next` isn't in. "End if" ends the nearest `if` and all that's inside
-// it, so only the outermost block is named, once for each open block of its kind.
-fn end_blocks(edit open: List<Block>, next: Entry) -> Phrase? {
-  ended = open.split_off(if next.role.is_branch { next.depth + 1 } else { next.depth })
-  outermost = try ended.first()
-  endings = ended.filter(block => block.word == outermost.word).map(block => "end {block.word}")
-  Phrase { span: outermost.span, words: endings.join(", ") }
 }
 
 // Writes a line for each phrase. The full stop makes a speech system pause.

@@ -1,0 +1,58 @@
+// Says where blocks end, so that a listener can always tell which one they're in.
+part proofs/blocks
+
+import ./nesting { encloses, has_heard_parent, is_nested, rank }
+import ./outline { Block, Entry }
+import ./source { Span }
+
+// "End if" ends the nearest `if` and all that's inside it. So only the outermost block is named,
+// once for each open block of its kind. `span` is that block's.
+pub data Ending { word: Text, count: Size, span: Span } where count > 0
+
+pub fn Ending.words(self) -> Text { "end {@word}" + ", end {@word}".repeat(@count - 1) }
+
+// Ends the open blocks that `next` isn't in.
+pub fn end_blocks(edit open: List<Block>, next: Entry) -> Ending? {
+  claim open == (old open)[..blocks_kept(next)]
+  claim ends_all_after(result, old open, blocks_kept(next))
+
+  ended = open.split_off(if next.role.is_branch { next.depth + 1 } else { next.depth })
+  outermost = try ended.first()
+  count = ended.count(block => block.word == outermost.word)
+  Ending { word: outermost.word, count, span: outermost.span }
+}
+
+// The rest is how a listener keeps track, and is never built.
+
+// `first` and `latest` are the entries of its first header and of its latest branch.
+pub spec data OpenBlock { word: Text, first: Int, latest: Int }
+
+// Returns none if the words end a block that isn't open.
+pub spec fn after_ending(open: [OpenBlock], ending: Ending?) -> [OpenBlock]? {
+  if ending is some(words) { after_end_words(open, words.word, words.count) } else { open }
+}
+
+pub spec fn after_end_words(open: [OpenBlock], word: Str, count: Int) -> [OpenBlock]? {
+  if count <= 0 { return open }
+  nearest = try open.last()
+  after_end_words(open[..open.size - 1], word, if nearest.word == word { count - 1 } else { count })
+}
+
+// A branch belongs to the nearest open block, and anything else is in that block's latest branch.
+pub spec fn seems_under(open: [OpenBlock], is_branch: Bool, parent: Size?) -> Bool {
+  nearest = open.last() else return parent is none and not is_branch
+  parent is some(header) and header == if is_branch { nearest.first } else { nearest.latest }
+}
+
+// A block that's only summarized doesn't open.
+pub spec fn after_entry(open: [OpenBlock], entry: Entry, at: Int, is_heard: Bool) -> [OpenBlock] {
+  if entry.role.is_branch and open.last() is some(nearest) {
+    return open[..open.size - 1] + [OpenBlock { ..nearest, latest: at }]
+  }
+
+  if is_heard and entry.opens is some(block) {
+    return open + [OpenBlock { word: block.word, first: at, latest: at }]
+  }
+
+  open
+}

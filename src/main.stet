@@ -7,7 +7,8 @@ import io
 import system
 import ./detail { Detail }
 import ./python { Refusal }
-import ./reading
+import ./reading { Request }
+import ./script { script_of }
 import ./source { Position }
 import ./syntax
 
@@ -36,8 +37,8 @@ fn script_for(bytes: [u8], options: Options) -> Text {
   file = syntax.parse(bytes)
   offset = file.source.offset_of(options.position) else fail OutsideFile {}
   reach = options.reach else options.detail.reach
-  phrases = reading.read(file, reading.Request { offset, detail: options.detail, reach })
-  reading.script_of(file.source, phrases, has_positions: not options.words_only)
+  request = Request { offset, detail: options.detail, reach }
+  script_of(file, request, has_positions: not options.words_only)
 }
 
 fn refusal_message(refusal: Refusal) -> Text {

@@ -19,9 +19,30 @@ pub fn focus_of(source: Source, entries: [Entry], offset: Size) -> Size {
 
 // Marks each entry that has a line within `reach` lines of the focus. With no reach, all are near.
 pub fn near_entries(source: Source, entries: [Entry], focus: Size, reach: Int?) -> List<Bool> {
+  require focus < entries.size
+
+  claim result.size == entries.size
+  claim every at, entry in entries {
+    result[at] == is_within_reach(source, entry, entries[focus], reach)
+  }
+
   limit = reach else return List.filled(entries.size, true)
   center = entries[focus].span()
   entries.map(entry => lines_between(source, entry.span(), center) <= limit)
+}
+
+pub spec fn is_within_reach(source: Source, entry: Entry, center: Entry, reach: Int?) -> Bool {
+  limit = reach else return true
+  first_line(source, entry) <= last_line(source, center) + limit
+    and last_line(source, entry) >= first_line(source, center) - limit
+}
+
+spec fn first_line(source: Source, entry: Entry) -> Int {
+  source.line_of(entry.terms[0].span.start)
+}
+
+spec fn last_line(source: Source, entry: Entry) -> Int {
+  source.line_of(entry.terms[entry.terms.size - 1].span.end)
 }
 
 fn lines_between(source: Source, a: Span, b: Span) -> Int {

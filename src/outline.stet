@@ -26,7 +26,7 @@ pub data Entry {
   parent: Size?,      // the header of the block that it's in, or for a branch, its first header
   terms: List<Term>,  // any decorators, and then the statement or header
   opens: Block?,
-}
+} where terms.size > 0
 
 pub fn Entry.span(self) -> Span { @terms[0].span.through(@terms[@terms.size - 1].span) }
 

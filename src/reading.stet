@@ -1,50 +1,128 @@
-// Puts a whole reading together, a phrase at a time.
-import ./blocks
+// Puts a whole reading together, a passage at a time.
+import ./blocks { Ending, OpenBlock }
 import ./detail { Detail }
 import ./gist
 import ./nearness
+import ./nesting { encloses }
 import ./outline { Block, Entry }
 import ./parts
 import ./source { Source, Span }
-import ./summaries
+import ./summaries { Stretch }
 import ./syntax { File }
 import ./terms { Term }
 import ./wording
 
 pub data Phrase { span: Span, words: Text }
 
+// What's said for one entry or one summary, after the end of any blocks that it isn't in.
+pub data Passage { stretch: Stretch, ending: Ending?, phrases: List<Phrase> }
+
 pub data Request { offset: Size, detail: Detail, reach: Int? }
 
-pub fn read(file: File, request: Request) -> List<Phrase> {
-  entries = outline.entries_of(file)
-  if entries.is_empty() {
-    return [Phrase { span: file.module.span, words: "no statements" }]
+pub fn read(source: Source, entries: [Entry], request: Request) -> List<Passage> {
+  require not entries.is_empty()
+  proved require nesting.is_nested(entries)
+  spec cursor = nearness.focus_of(source, entries, request.offset)
+
+  // Each entry is in exactly one passage, in order.
+  claim summaries.covers(result.map(passage => passage.stretch), entries.size)
+
+  // A passage says one entry, or begins with the exact number of statements that it leaves out.
+  claim every passage in result {
+    if passage.stretch.is_heard {
+      passage.stretch.to == passage.stretch.from + 1
+        and passage.phrases == phrases_of_entry(
+          entries[passage.stretch.from],
+          request.detail,
+          passage.stretch.from == cursor,
+        )
+    } else {
+      is_summary(passage, entries)
+    }
   }
 
-  focus = nearness.focus_of(file.source, entries, request.offset)
-  is_near = nearness.near_entries(file.source, entries, focus, request.reach)
+  // It never leaves out the cursor's entry, a header around that, or an entry that's within reach.
+  claim every passage in result {
+    every at in passage.stretch.from..passage.stretch.to {
+      if at == cursor
+          or encloses(entries, at, cursor)
+          or nearness.is_within_reach(source, entries[at], entries[cursor], request.reach) {
+        passage.stretch.is_heard
+      }
+    }
+  }
+
+  // A listener who keeps track of headers and end words knows which block each passage is in.
+  claim open_blocks(result, entries) is not none
+
+  focus = nearness.focus_of(source, entries, request.offset)
+  is_near = nearness.near_entries(source, entries, focus, request.reach)
   is_heard = nearness.heard_entries(entries, focus, is_near)
-
-  var phrases = List<Phrase>(), open = List<Block>()
-  for stretch in summaries.stretches_of(entries, is_heard) {
-    entry = entries[stretch.from]
-    if blocks.end_blocks(edit open, entry) is some(ending) {
-      phrases.push(Phrase { span: ending.span, words: ending.words() })
-    }
-
-    if not stretch.is_heard {
-      span = entry.span().through(entries[stretch.to - 1].span())
-      words = summaries.summary_of(entries[stretch.from..stretch.to], request.detail)
-      phrases.push(Phrase { span, words })
-      continue
-    }
-
-    first = phrases.size
-    for term in entry.terms { phrases.append(phrases_of(term, request.detail)) }
-    if stretch.from == focus { phrases[first].words.insert(0, "here, ") }
-    if entry.opens is some(block) { open.push(block) }
+  prove every at in 0..focus {
+    if encloses(entries, at, focus) { is_heard[at] }
+  } by {
+    nesting.outer_header_is_heard(entries, is_heard, at, focus)
   }
 
+  stretches = summaries.stretches_of(entries, is_heard)
+  var passages = List<Passage>(), open = List<Block>()
+  for at, stretch in stretches {
+    invariant passages.map(passage => passage.stretch) == stretches[..at]
+    invariant open_blocks(passages, entries) is some(believed)
+      and blocks.has_same_words(believed, open)
+      and blocks.knows_headers(
+        believed,
+        entries,
+        is_heard,
+        if at == 0 { 0 } else { stretches[at - 1].to },
+      )
+
+    entry = entries[stretch.from]
+    spec believed = open_blocks(passages, entries) else []
+    spec was_open = open
+    ending = blocks.end_blocks(edit open, entry)
+    proof blocks.ending_is_understood(believed, was_open, ending, blocks.blocks_kept(entry))
+    proof blocks.keeps_track(believed, entries, is_heard, stretch.from, stretch.to)
+    if stretch.is_heard and entry.opens is some(block) { open.push(block) }
+
+    phrases = if stretch.is_heard {
+      phrases_of_entry(entry, request.detail, is_here: stretch.from == focus)
+    } else {
+      [summary_phrase(entries[stretch.from..stretch.to], request.detail)]
+    }
+
+    passages.push(Passage { stretch, ending, phrases })
+  }
+
+  passages
+}
+
+spec fn is_summary(passage: Passage, entries: [Entry]) -> Bool {
+  Stretch { from, to, .. } = passage.stretch
+  from < to <= entries.size
+    and passage.phrases is [phrase]
+    and summaries.begins_with_count(phrase.words, entries[from..to])
+    and every at in from..to { summaries.is_in_same_block(entries, from, at) }
+}
+
+// The blocks that a listener has open after these passages, or none if they've misplaced one.
+spec fn open_blocks(passages: [Passage], entries: [Entry]) -> [OpenBlock]? {
+  last = passages.last() else return some([])
+  entry = try entries.get(last.stretch.from)
+  open =
+    try blocks.after_ending(try open_blocks(passages[..passages.size - 1], entries), last.ending)
+  if not blocks.seems_under(open, entry.role.is_branch, entry.parent) { return none }
+  blocks.after_entry(open, entry, last.stretch.from, last.stretch.is_heard)
+}
+
+fn summary_phrase(left_out: [Entry], detail: Detail) -> Phrase {
+  span = left_out[0].span().through(left_out[left_out.size - 1].span())
+  Phrase { span, words: summaries.summary_of(left_out, detail) }
+}
+
+fn phrases_of_entry(entry: Entry, detail: Detail, is_here: Bool) -> List<Phrase> {
+  var phrases = entry.terms.flat_map(term => phrases_of(term, detail))
+  if is_here { phrases[0].words = "here, {phrases[0].words}" }
   phrases
 }
 
@@ -54,18 +132,4 @@ fn phrases_of(term: Term, detail: Detail) -> List<Phrase> {
     span: piece.term.span,
     words: wording.words_of_piece(piece, detail),
   })
-}
-
-// Writes a line for each phrase. The full stop makes a speech system pause.
-pub fn script_of(source: Source, phrases: [Phrase], has_positions: Bool) -> Text {
-  var script = ""
-  for phrase in phrases {
-    if has_positions {
-      script.add("{source.position_of(phrase.span.start)}-{source.position_of(phrase.span.end)}\t")
-    }
-
-    script.add("{phrase.words}.\n")
-  }
-
-  script
 }

@@ -1,3 +1,4 @@
+import ./script
 import ./source { Position }
 import ./syntax
 
@@ -5,7 +6,8 @@ fn heard(code: Str, line: Int = 1, column: Int = 1, reach: Int? = none) -> List<
   file = syntax.parse(code)
   offset =
     file.source.offset_of(Position { line, column }) else panic("the test's position is good")
-  read(file, Request { offset, detail: :full, reach }).map(phrase => phrase.words)
+  words = script.script_of(file, Request { offset, detail: :full, reach }, has_positions: false)
+  words.lines().map(each => "{each.trim_suffix(".")}")
 }
 
 fn focus(code: Str, line: Int, column: Int) -> Text? {

@@ -107,13 +107,16 @@ fn shares_summary(first: Entry, later: Entry) -> Bool {
 pub fn summary_of(left_out: [Entry], detail: Detail) -> Text {
   require not left_out.is_empty()
 
-  // It begins with the exact number.
-  claim (
-    signed_decimal(left_out.count(entry => entry.role.is_statement)) + " statement"
-  ).is_prefix_of(result)
+  claim begins_with_count(result, left_out)
 
   count = left_out.count(entry => entry.role.is_statement)
   "{names.say_count(count, "statement", "statements")} left out{contents_of(left_out, detail)}"
+}
+
+pub spec fn begins_with_count(words: [u8], left_out: [Entry]) -> Bool {
+  count = left_out.count(entry => entry.role.is_statement)
+  noun: Str = if count == 1 { " statement" } else { " statements" }
+  (signed_decimal(count) + noun + " left out").is_prefix_of(words)
 }
 
 fn contents_of(left_out: [Entry], detail: Detail) -> Text {

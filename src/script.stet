@@ -1,0 +1,57 @@
+// Writes out a file's reading, a line for each phrase.
+import ./outline
+import ./reading { Passage, Request }
+import ./source { Source, Span }
+import ./syntax { File }
+
+pub fn script_of(file: File, request: Request, has_positions: Bool) -> Text {
+  // It has each phrase of the reading once, in order, and nothing else.
+  spec all = outline.entries_of(file)
+  claim if not all.is_empty() {
+    result == reading.read(file.source, all, request)
+      .flat_map(passage => lines_of(file.source, passage, has_positions).bytes)
+  }
+
+  entries = outline.entries_of(file)
+  if entries.is_empty() {
+    return line(file.source, file.module.span, "no statements", has_positions)
+  }
+
+  var script = ""
+  for passage in reading.read(file.source, entries, request) {
+    script.add(lines_of(file.source, passage, has_positions))
+  }
+
+  script
+}
+
+fn lines_of(source: Source, passage: Passage, has_positions: Bool) -> Text {
+  claim result
+    == (if passage.ending is some(ending) {
+      line(source, ending.span, ending.words(), has_positions).bytes
+    } else {
+      []
+    })
+      + passage.phrases.flat_map(
+        phrase => line(source, phrase.span, phrase.words, has_positions).bytes
+      )
+
+  var lines = ""
+  if passage.ending is some(ending) {
+    lines.add(line(source, ending.span, ending.words(), has_positions))
+  }
+
+  for phrase in passage.phrases {
+    lines.add(line(source, phrase.span, phrase.words, has_positions))
+  }
+
+  lines
+}
+
+// The full stop makes a speech system pause.
+fn line(source: Source, span: Span, words: Str, has_positions: Bool) -> Text {
+  claim result.ends_with("{words}.\n")
+
+  if not has_positions { return "{words}.\n" }
+  "{source.position_of(span.start)}-{source.position_of(span.end)}\t{words}.\n"
+}

@@ -9,7 +9,22 @@ import ./source { Span }
 // once for each open block of its kind. `span` is that block's.
 pub data Ending { word: Text, count: Size, span: Span } where count > 0
 
-pub fn Ending.words(self) -> Text { "end {@word}" + ", end {@word}".repeat(@count - 1) }
+pub fn Ending.words(self) -> Text {
+  claim result == end_words(@word, @count)
+
+  var words = "end {@word}"
+  for said in 1..@count {
+    invariant words == end_words(@word, said)
+
+    words.add(", end {@word}")
+  }
+
+  words
+}
+
+spec fn end_words(word: [u8], count: Int) -> [u8] {
+  if count <= 1 { "end ".bytes + word } else { end_words(word, count - 1) + ", end " + word }
+}
 
 // Ends the open blocks that `next` isn't in.
 pub fn end_blocks(edit open: List<Block>, next: Entry) -> Ending? {

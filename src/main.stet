@@ -34,6 +34,20 @@ Options is cli.Cli {
 data OutsideFile {}
 
 fn script_for(bytes: [u8], options: Options) -> Text {
+  // It's the reading of these bytes, from the position and at the detail that were asked for.
+  claim if succeeds {
+    any syntax.parse(given) returned file {
+      given == bytes and any script_of(scripted, request, has_positions) returned script {
+        scripted == file
+          and file.source.offset_of(options.position) == request.offset
+          and request.detail == options.detail
+          and request.reach == (options.reach else options.detail.reach)
+          and has_positions != options.words_only
+          and result == script
+      }
+    }
+  }
+
   file = syntax.parse(bytes)
   offset = file.source.offset_of(options.position) else fail OutsideFile {}
   reach = options.reach else options.detail.reach
@@ -52,6 +66,18 @@ fn report(exit_code: u8, message: Str) -> u8 {
 }
 
 fn main() -> u8 {
+  claim never uses files except [files.read]
+  claim never uses programs
+
+  // Unless it was only asked for help, success means that it printed that reading and nothing else.
+  claim if result == 0 {
+    cli.read<Options> failed _ or any script_for(bytes, options) returned script {
+      io.printed() == script.bytes
+        and any cli.read<Options>(_, _, _, _, _) returned asked { identical(asked, options) }
+        and any io.Reader.read_all(_, _) returned contents { contents == bytes }
+    }
+  }
+
   options = cli.read<Options>("aloud") catch e { return cli.report(e) }
   bytes = io.reader_or_stdin(options.file.path()).read_all() catch e { return report(2, "{e}") }
   script = script_for(bytes, options) catch e {

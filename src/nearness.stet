@@ -7,6 +7,14 @@ import ./source { Source, Span }
 pub fn focus_of(source: Source, entries: [Entry], offset: Size) -> Size {
   require not entries.is_empty()
 
+  // If the offset is in an entry, and past all the earlier ones, that entry is chosen.
+  claim every at, entry in entries {
+    if start_of(entry) <= offset < end_of(entry)
+        and every earlier in entries[..at] { end_of(earlier) <= offset } {
+      result == at
+    }
+  }
+
   next = entries.find_where(entry => entry.span().end > offset) else return entries.size - 1
   line = source.line_of(offset)
   is_beside_previous = next > 0 and source.line_of(entries[next - 1].span().end) == line
@@ -33,17 +41,13 @@ pub fn near_entries(source: Source, entries: [Entry], focus: Size, reach: Int?) 
 
 pub spec fn is_within_reach(source: Source, entry: Entry, center: Entry, reach: Int?) -> Bool {
   limit = reach else return true
-  first_line(source, entry) <= last_line(source, center) + limit
-    and last_line(source, entry) >= first_line(source, center) - limit
+  source.line_of(start_of(entry)) <= source.line_of(end_of(center)) + limit
+    and source.line_of(end_of(entry)) >= source.line_of(start_of(center)) - limit
 }
 
-spec fn first_line(source: Source, entry: Entry) -> Int {
-  source.line_of(entry.terms[0].span.start)
-}
+spec fn start_of(entry: Entry) -> Size { entry.terms[0].span.start }
 
-spec fn last_line(source: Source, entry: Entry) -> Int {
-  source.line_of(entry.terms[entry.terms.size - 1].span.end)
-}
+spec fn end_of(entry: Entry) -> Size { entry.terms[entry.terms.size - 1].span.end }
 
 fn lines_between(source: Source, a: Span, b: Span) -> Int {
   max(

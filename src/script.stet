@@ -5,11 +5,13 @@ import ./source { Source, Span }
 import ./syntax { File }
 
 pub fn script_of(file: File, request: Request, has_positions: Bool) -> Text {
-  // It has each phrase of the reading once, in order, and nothing else.
-  spec all = outline.entries_of(file)
-  claim if not all.is_empty() {
-    result == reading.read(file.source, all, request)
-      .flat_map(passage => lines_of(file.source, passage, has_positions).bytes)
+  // It's the reading of this file's entries, for this request.
+  claim any outline.entries_of(given) returned laid_out {
+    given == file
+      and (laid_out.is_empty() or any reading.read(source, read_out, asked) returned passages {
+        (source, read_out, asked) == (file.source, laid_out, request)
+          and result == written(source, passages, has_positions)
+      })
   }
 
   entries = outline.entries_of(file)
@@ -17,11 +19,15 @@ pub fn script_of(file: File, request: Request, has_positions: Bool) -> Text {
     return line(file.source, file.module.span, "no statements", has_positions)
   }
 
-  var script = ""
-  for passage in reading.read(file.source, entries, request) {
-    script.add(lines_of(file.source, passage, has_positions))
-  }
+  written(file.source, reading.read(file.source, entries, request), has_positions)
+}
 
+fn written(source: Source, passages: [Passage], has_positions: Bool) -> Text {
+  // It has each passage once, in order, and nothing else.
+  claim result == passages.flat_map(passage => lines_of(source, passage, has_positions).bytes)
+
+  var script = ""
+  for passage in passages { script.add(lines_of(source, passage, has_positions)) }
   script
 }
 

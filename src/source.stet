@@ -28,8 +28,16 @@ pub type Source {
   // The offsets of the bytes that continue a character, and so take up no column.
   continuations: List<Size>,
 }
+  claim every later in 0..@line_starts.size {
+    every earlier in 0..later { @line_starts[earlier] < @line_starts[later] }
+  }
 
 pub fn Source.new(text: Str, strings: [Span]) -> Source {
+  // A line starts at the top of the file and after each line break, and nowhere else.
+  claim every offset: Size {
+    result.line_starts.has(offset) == (offset == 0 or text.get(offset - 1) == '\n')
+  }
+
   var line_starts: List<Size> = [0], continuations = List<Size>()
   for offset, byte in text.bytes {
     if byte == '\n' { line_starts.push(offset + 1) }
@@ -56,6 +64,10 @@ fn blotted(text: Str, strings: [Span]) -> List<u8> {
 }
 
 pub fn Source.line_of(self, offset: Size) -> Int {
+  // Counting from 1, it's the last line that starts at or before the offset.
+  claim 0 <= result <= @line_starts.size
+  claim every at, start in @line_starts { (at < result) == (start <= offset) }
+
   @line_starts.partition_point(start => start <= offset)
 }
 

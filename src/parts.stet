@@ -1,5 +1,10 @@
 // Splits a long term into phrases that a listener can hold in mind. Sizes here count operands and
 // operators, and not grouping words.
+part proofs/parts
+
+import ./grouping
+import ./listener { Links, Shape, links_from, shape_of }
+import ./rejoining { gathered, is_next, joined, rejoined, restored, restored_links }
 import ./source { Span }
 import ./terms { Chain, Link, Term, nothing }
 
@@ -19,12 +24,23 @@ pub data Piece { label: Label, term: Term }
 // The statement comes first. Its parts are numbered from 1 in the order they're
 // written, and each is followed by those inside it.
 pub fn split(take term: Term, limits: Limits = Limits {}) -> List<Piece> {
+  // A listener who puts the pieces back together gets the whole term, with its grouping.
+  claim rejoined(result) == shape_of(old term)
+
   plan = plan_for(term, limits.phrase, limits)
   var parts = List<Term>()
   statement = with_parts_named(term, plan, edit parts)
 
-  var pieces = in_phrases(:statement, statement, limits)
-  for at, part in take parts { pieces.append(in_phrases(:part(at + 1), part, limits)) }
+  spec defined = [shape_of(statement)] + shapes_of(parts)
+  prove defined[1..] == shapes_of(parts)
+  var pieces = List<Piece>()
+  add_phrases(:statement, statement, limits, edit pieces)
+  for at, part in take parts {
+    invariant gathered(pieces) == defined[..at + 1]
+
+    add_phrases(:part(at + 1), part, limits, edit pieces)
+  }
+
   pieces
 }
 
@@ -54,54 +70,114 @@ fn plan_for(term: Term, room: Int, limits: Limits) -> Plan {
 }
 
 fn with_parts_named(take term: Term, plan: Plan, edit parts: List<Term>) -> Term {
+  claim keeps(old parts, parts, 0) and stands_for(result, old term, parts, old parts.size)
+
+  if not plan.is_part { return with_operands_named(term, plan, edit parts) }
+  spec whole = term
   span = term.span
   slot = parts.size
-  if plan.is_part { parts.push(nothing(span)) }
-
-  named = match take term.form {
-    :chain(chain) => {
-      Chain { first, links, .. } = take chain
-      named_first = with_parts_named(first, plan.operands[0], edit parts)
-      var named_links = List<Link>()
-      for at, link in take links {
-        Link { operator, operand, end } = take link
-        named_operand = with_parts_named(operand, plan.operands[at + 1], edit parts)
-        named_links.push(Link { operator, operand: named_operand, end })
-      }
-
-      terms.chain(span, named_first, named_links)
-    }
-    form => Term { span, form }
-  }
-
-  if not plan.is_part { return named }
+  parts.push(nothing(span))
+  named = with_operands_named(term, plan, edit parts)
+  spec before = parts
+  spec defined = named
   parts[slot] = named
+  proof still_stands_for(defined, whole, before, parts, slot + 1, slot + 1)
   terms.atom(span, :part(slot + 1))
 }
 
+fn with_operands_named(take term: Term, plan: Plan, edit parts: List<Term>) -> Term {
+  claim keeps(old parts, parts, 0) and stands_for(result, old term, parts, old parts.size)
+
+  span = term.span
+  Chain { first, links, .. } = match take term.form {
+    :chain(chain) => chain
+    :atom(:part(_)) => panic("a term is split only once")
+    form => return Term { span, form }
+  }
+
+  spec whole_first = first
+  spec whole_links = links
+  named_first = with_parts_named(first, plan.operands[0], edit parts)
+  var named_links = List<Link>()
+  for at, link in take links {
+    invariant keeps(old parts, parts, 0) and named_links.size == at
+    invariant stands_for(named_first, whole_first, parts, old parts.size)
+    invariant each_stands_for(named_links, whole_links, parts, old parts.size)
+
+    Link { operator, operand, end } = take link
+    spec before = parts
+    named_operand = with_parts_named(operand, plan.operands[at + 1], edit parts)
+    proof still_stands_for(named_first, whole_first, before, parts, old parts.size, old parts.size)
+    proof still_stands_for(
+      named_operand,
+      whole_links[at].operand,
+      parts,
+      parts,
+      before.size,
+      old parts.size,
+    )
+    prove every done in 0..at {
+      stands_for(named_links[done].operand, whole_links[done].operand, parts, old parts.size)
+    } by {
+      still_stands_for(
+        named_links[done].operand,
+        whole_links[done].operand,
+        before,
+        parts,
+        old parts.size,
+        old parts.size,
+      )
+    }
+
+    named_links.push(Link { operator, operand: named_operand, end })
+  }
+
+  proof links_are_restored(named_links, whole_links, parts, old parts.size, 0)
+  terms.chain(span, named_first, named_links)
+}
+
 // Cuts a chain between its links, if it's too long for one phrase.
-fn in_phrases(label: Label, take term: Term, limits: Limits) -> List<Piece> {
-  if term.size() <= limits.phrase { return [Piece { label, term }] }
+fn add_phrases(label: Label, take term: Term, limits: Limits, edit pieces: List<Piece>) {
+  proved require gathered(pieces) is some(defined) and is_next(label, defined.size)
+  spec earlier = gathered(old pieces) else []
+  claim gathered(pieces) == earlier + [shape_of(old term)]
+
+  if term.size() <= limits.phrase { return pieces.push(Piece { label, term }) }
   :chain(chain) = term.form else panic("only a chain can be long")
 
-  var pieces = List<Piece>(), start = term.span.start, from = 0
+  var start = term.span.start, from = 0
   while from < chain.links.size {
+    invariant 0 <= from <= chain.links.size
+    invariant gathered(pieces)
+      == if from == 0 {
+        earlier
+      } else {
+        earlier + [
+          Shape.chain(
+            level: chain.level,
+            first: shape_of(chain.first),
+            links: links_from(chain.links[..from], 0),
+          ),
+        ]
+      }
+
     first = if from == 0 { chain.first } else { nothing(term.span) }
     to = from + links_that_fit(chain.links[from..], limits.phrase - first.size())
     end = if to == chain.links.size { term.span.end } else { chain.links[to - 1].end }
     piece = terms.chain(Span { start, end }, first, copy chain.links[from..to])
+    proof links_join(chain.links, from, to, 0)
     pieces.push(Piece { label: if from == 0 { label } else { :continuing }, term: piece })
 
     // In an f-string every link ends where the string does, and each phrase points to all of it.
     if end < term.span.end { start = end }
     from = to
   }
-
-  pieces
 }
 
 // A phrase has at least one link.
 fn links_that_fit(links: [Link], room: Int) -> Size {
+  claim min(links.size, 1) <= result <= links.size
+
   var size = 0
   for at, link in links {
     size += 1 + link.operand.size()

@@ -107,12 +107,12 @@ fn built_by(steps: [Step]) -> Term {
 }
 
 // Does what a listener would, and puts each part back where it's named.
-fn restored(term: Term, defined: [Term]) -> Term {
+fn put_back(term: Term, defined: [Term]) -> Term {
   match term.form {
-    :atom(:part(number)) => restored(defined[number], defined)
+    :atom(:part(number)) => put_back(defined[number], defined)
     :chain(chain) => {
-      links = chain.links.map(link => Link { ..link, operand: restored(link.operand, defined) })
-      terms.chain(term.span, restored(chain.first, defined), links)
+      links = chain.links.map(link => Link { ..link, operand: put_back(link.operand, defined) })
+      terms.chain(term.span, put_back(chain.first, defined), links)
     }
     else => term
   }
@@ -139,5 +139,5 @@ test "every phrase is short, and together they give back the whole term" (steps:
     defined.push(piece.term)
   }
 
-  expect restored(defined[0], defined) == term
+  expect put_back(defined[0], defined) == term
 }

@@ -80,7 +80,7 @@ spec fn stops(rest: [Token], level: Int, is_last: Bool) -> Bool {
   }
 }
 
-spec fn weight(shape: Shape) -> Int {
+pub spec fn weight(shape: Shape) -> Int {
   claim result >= 0
 
   match shape {
@@ -89,7 +89,7 @@ spec fn weight(shape: Shape) -> Int {
   }
 }
 
-spec fn links_weight(links: Links) -> Int {
+pub spec fn links_weight(links: Links) -> Int {
   claim result >= 0
 
   match links {

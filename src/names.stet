@@ -2,18 +2,30 @@
 import unicode
 import ./detail { Detail }
 import ./operators { Operator }
+import ./spelling { is_operand, is_plain_text, is_the_readers }
 
-// A name that sounds like one of these is marked with "word", as in "word plus".
-const reserved: Set<Text> = reserved_words()
+// Where a run of letters is said. Each place has its own words that it could be mistaken for.
+pub type Place = code | string
+
+// The reader's words that don't begin an operator.
+pub const connectives: List<Text> = [
+  "group", "end", "part", "where", "continuing", "here", "quote", "byte", "most", "least",
+]
+
+// The words that are marked with "word" in a place, as in "word plus". Each value is a constant, so
+// it's the build that checks these.
+pub data Reserved { place: Place, words: Set<Text> }
+  where every word in words { unicode.lower(word) == word },
+    words.has("word") and (place == :code or words.has("unquote")),
+    place == :string or every word in connectives { words.has(word) },
+    place == :string or every operator in Operator.all { words.has(operator.words.cut(' ').0) }
+
+const in_code = Reserved { place: :code, words: reserved_words() }
 
 // Finds each word that begins something that the reader says, or that makes one operator into
 // another, as "most" does after "at".
 fn reserved_words() -> Set<Text> {
-  var words = Set<Text>()
-  for word in "group end part where continuing here quote byte word underscore dunder".words() {
-    words.add(word)
-  }
-
+  var words = Set.of(connectives + ["word", "underscore", "dunder"])
   for operator in Operator.all {
     words.add(operator.words.cut(' ').0)
     for shorter in Operator.all {
@@ -26,46 +38,94 @@ fn reserved_words() -> Set<Text> {
   words
 }
 
-fn is_reserved(word: Str) -> Bool { reserved.has(unicode.lower(word)) }
+fn Reserved.has(self, word: Str) -> Bool {
+  claim if is_the_readers(word, @place) or word == "word" { result }
+
+  prove every operator: Operator {
+    if @place == :code and spelling.first_word(operator) == word.bytes { @words.has(word) }
+  } by {
+    spelling.is_in_table(operator)
+  }
+
+  @words.has(unicode.lower(word))
+}
 
 pub fn say_name(name: Str, detail: Detail) -> Text {
+  require not name.has(' ')
+
+  claim if detail == :full { is_plain_text(result, :code) }
+
   if name.size > 4 and name.starts_with("__") and name.ends_with("__") {
-    return "dunder {say_plain_name(name[2..name.size - 2], detail)}"
+    inner = say_plain_name(name[2..name.size - 2], detail)
+    prove if detail == :full { is_plain_text("dunder".bytes + [' '] + inner, :code) } by {
+      spelling.plain_pair("dunder", inner, :code)
+    }
+
+    return "dunder {inner}"
   }
 
   say_plain_name(name, detail)
 }
 
 fn say_plain_name(name: Str, detail: Detail) -> Text {
+  proved require not name.has(' ')
+  claim if detail == :full { is_plain_text(result, :code) }
+
   chunks = name.split('_').list()
   sounded = chunks.filter(chunk => not chunk.is_empty())
   if detail != :full and not sounded.is_empty() {
     spoken = sounded.join(" ")
-    is_misheard = is_reserved(heard_pieces(sounded[0])[0]) or sounded[0][0].is_digit()
-    return if is_misheard { "word {spoken}" } else { spoken }
+    needs_mark = in_code.has(heard_pieces(sounded[0])[0]) or sounded[0][0].is_digit()
+    return if needs_mark { "word {spoken}" } else { spoken }
   }
 
   var words = List<Text>()
   for at, chunk in chunks {
+    invariant every word in words { is_plain_text(word, :code) }
+
     if at > 0 { words.push("underscore") }
-    if not chunk.is_empty() { words.push(marked(chunk, is_reserved)) }
+    if not chunk.is_empty() { words.push(marked(chunk, in_code)) }
   }
 
+  proof spelling.plain_texts_join(words, :code)
   words.join(" ")
 }
 
 // Puts "word" before each piece of a run of letters and digits that would be misheard.
-pub fn marked(run: Str, is_misheard: fn(Str) -> Bool) -> Text {
+pub fn marked(run: Str, reserved: Reserved) -> Text {
+  proved require not run.has(' ')
+  claim is_plain_text(result, reserved.place)
+
   pieces = heard_pieces(run)
-  if not pieces.any(piece => is_misheard(piece)) { return run }
-  pieces.map(piece => if is_misheard(piece) { "word {piece}" } else { "{piece}" }).join(" ")
+  if not reserved.has(run) and not pieces.any(piece => reserved.has(piece)) { return run }
+
+  spoken = pieces.map(piece => marked_piece(piece, reserved))
+  proof spelling.plain_texts_join(spoken, reserved.place)
+  spoken.join(" ")
+}
+
+fn marked_piece(piece: Str, reserved: Reserved) -> Text {
+  proved require not piece.has(' ')
+  claim is_plain_text(result, reserved.place)
+
+  proof parts_join("word", ' ', piece)
+  if reserved.has(piece) { "word {piece}" } else { piece }
 }
 
 // Splits a run where a speech system would, so that xPlusY is x, Plus and Y.
 fn heard_pieces(run: Str) -> List<Text> {
+  claim if not run.has(' ') {
+    every piece in result { not piece.has(' ') }
+  }
+
   chars = run.char_list()
   var pieces: List<Text> = [""]
   for at, char in chars {
+    invariant if not run.has(' ') {
+      every piece in pieces { not piece.has(' ') }
+    }
+
+    prove if not run.has(' ') { char != ' ' }
     if at > 0 and starts_piece(chars[at - 1], char, chars.get(at + 1)) { pieces.push("") }
     pieces[pieces.size - 1].push_char(char)
   }
@@ -79,16 +139,30 @@ fn starts_piece(before: Char, char: Char, after: Char?) -> Bool {
   unicode.is_upper(char) and (not unicode.is_upper(before) or is_capitalized)
 }
 
+type Digits = Text where it.size > 0 and it[0].is_digit() and not it.has(' ')
+
 // Keeps a number as it's written, apart from what a speech system might drop or call "minus".
 pub fn say_number(written: Str) -> Text {
-  var digits = written.replace("_", "").replace("+", "").replace("-", " negative ")
+  claim is_operand(result.parts(' '))
+
+  (before, after) = written.cut('-')
+  digits = digits_of(before)
+  proof spelling.digits_are_plain(digits, :code)
+  exponent = digits_of(after else return digits)
+  proof parts_join("negative", ' ', exponent)
+  proof parts_join(digits, ' ', "negative".bytes + [' '] + exponent)
+  "{digits} negative {exponent}"
+}
+
+fn digits_of(written: Str) -> Digits {
+  var digits = written.replace("_", "").replace("+", "")
   if digits.find('.') is some(point) {
     has_fraction = digits.get(point + 1) is some(next) and next.is_digit()
     if not has_fraction { digits.insert(point + 1, "0") }
     if point == 0 { digits.insert(0, "0") }
   }
 
-  digits
+  Digits.of(digits) else panic("Python's numbers begin with a digit or a point, and have no spaces")
 }
 
 // Has no commas, since "1,200" without its punctuation would be heard as two numbers.

@@ -15,6 +15,7 @@ test "underscores are said at full detail, or if there's nothing else" {
 test "a name can't pass for an operator or a grouping word" {
   expect say_name("group", each(Detail.all)) == "word group"
   expect say_name("PLUS", :full) == "word PLUS"
+  expect say_name("pLUS", :full) == "p LUS"
   expect say_name("most", :full) == "word most"
   expect say_name("x_plus_y", :full) == "x underscore word plus underscore y"
   expect say_name("xPlusY", :full) == "x word Plus Y"

@@ -3,6 +3,7 @@
 import unicode
 import ./detail { Detail }
 import ./names
+import ./spelling { is_plain_text, is_quoted }
 
 // Below full detail, a string of more words than this is taken as prose, and isn't spelled out.
 const most_spelled_words = 3
@@ -46,7 +47,7 @@ const symbols: Map<Char, Text> = Map.of_pairs([
   ('~', "tilde"),
 ])
 
-const reserved: Set<Text> = reserved_words()
+const in_string = names.Reserved { place: :string, words: reserved_words() }
 
 fn reserved_words() -> Set<Text> {
   var words = Set<Text>()
@@ -55,19 +56,36 @@ fn reserved_words() -> Set<Text> {
   words
 }
 
+type Word = Text where not it.has(' ')
+
 // A word, or a run of one character that isn't part of a word.
-type Piece = word(Text) | symbol(code: u32, count: Int)
+type Piece = word(Word) | symbol(code: u32, count: Size)
 
 pub fn say_string(codes: [u32], detail: Detail) -> Text {
+  claim if detail == :full { is_quoted(result.parts(' ')) }
+
   say_pieces(pieces_of(codes, is_bytes: false), detail)
 }
 
 pub fn say_bytes(codes: [u32], detail: Detail) -> Text {
-  "byte {say_pieces(pieces_of(codes, is_bytes: true), detail)}"
+  claim if detail == :full { is_quoted(result.parts(' ')) }
+
+  spoken = say_pieces(pieces_of(codes, is_bytes: true), detail)
+  proof parts_join("byte", ' ', spoken)
+  "byte {spoken}"
 }
 
 fn say_pieces(pieces: [Piece], detail: Detail) -> Text {
-  words = pieces.filter_map(piece => if piece is :word(word) { say_word(word) } else { none })
+  claim if detail == :full {
+    is_quoted(result.parts(' ')) and result.parts(' ')[0] == "quote".bytes
+  }
+
+  words = pieces.filter_map(piece => if piece is :word(word) {
+    names.marked(word, in_string)
+  } else {
+    none
+  })
+
   if detail == :full or words.size <= most_spelled_words { return quoted(spelled(pieces)) }
 
   most = if detail == :brief { 4 } else { 12 }
@@ -76,25 +94,39 @@ fn say_pieces(pieces: [Piece], detail: Detail) -> Text {
 }
 
 fn quoted(words: [Text]) -> Text {
-  if words.is_empty() { "quote unquote" } else { "quote {words.join(" ")} unquote" }
-}
+  claim if every word in words { is_plain_text(word, :string) } {
+    is_quoted(result.parts(' ')) and result.parts(' ')[0] == "quote".bytes
+  }
 
-fn say_word(word: Str) -> Text {
-  names.marked(word, piece => reserved.has(unicode.lower(piece)))
+  if words.is_empty() { return "quote unquote" }
+  inside = words.join(" ")
+  prove if every word in words { is_plain_text(word, :string) } {
+    is_plain_text(inside, :string)
+  } by {
+    spelling.plain_texts_join(words, :string)
+  }
+
+  proof parts_join(inside, ' ', "unquote")
+  proof parts_join("quote", ' ', inside.bytes + [' '] + "unquote")
+  "quote {inside} unquote"
 }
 
 fn spelled(pieces: [Piece]) -> List<Text> {
+  claim every word in result { is_plain_text(word, :string) }
+
   var words = List<Text>()
   for at, piece in pieces {
     match piece {
-      :word(word) => words.push(say_word(word))
+      :word(word) => words.push(names.marked(word, in_string))
       // Two words can only be apart because of a space, so one space needs no saying.
       :symbol(32, 1)
         if 0 < at < pieces.size - 1
           and pieces[at - 1] is :word(_)
           and pieces[at + 1] is :word(_) => {}
-      :symbol(code, 1) => words.push(symbol_name(code))
-      :symbol(code, count) => words.push("{symbol_name(code)} repeated {count}")
+      :symbol(code, count) => {
+        words.push(symbol_name(code))
+        if count > 1 { words.push(numbered("repeated", count)) }
+      }
     }
   }
 
@@ -102,8 +134,19 @@ fn spelled(pieces: [Piece]) -> List<Text> {
 }
 
 fn symbol_name(code: u32) -> Text {
+  claim is_plain_text(result, :string)
+
   if Char.of(code) is some(char) and symbols.get(char) is some(name) { return name }
-  "character {code}"
+  numbered("character", code)
+}
+
+fn numbered(word: Str, number: Size) -> Text {
+  proved require is_plain_text(word, :string)
+  claim is_plain_text(result, :string)
+
+  proof spelling.digits_are_plain(signed_decimal(number), :string)
+  proof spelling.plain_pair(word, signed_decimal(number), :string)
+  "{word} {number}"
 }
 
 fn pieces_of(codes: [u32], is_bytes: Bool) -> List<Piece> {

@@ -24,7 +24,7 @@ def counted(count, singular, plural):
 def marked(run, reserved):
     pieces = listener.as_heard(run).split(" ")
     spoken = [f"word {piece}" if piece.lower() in reserved else piece for piece in pieces]
-    return run if spoken == pieces else " ".join(spoken)
+    return run if spoken == pieces and run.lower() not in reserved else " ".join(spoken)
 
 
 def say_name(name, detail):

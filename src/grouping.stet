@@ -4,7 +4,10 @@
 // 3. The end of a phrase ends all that's open, so no end word is said there.
 part proofs/grouping
 
-import ./listener { Heard, HeardLinks, Links, Shape, hear, hear_links, heard, links_from, shape_of }
+import ./listener {
+  Heard, HeardLinks, Links, Shape, hear, hear_links, heard, links_from, shape_of, blank,
+  blank_links, blanked,
+}
 import ./operators { Operator }
 import ./terms { Atom, Link, Term }
 
@@ -13,6 +16,7 @@ pub type Token = atom(Atom) | operator(Operator) | end_of(Operator) | group | en
 pub fn tokens_of(term: Term) -> List<Token> {
   // A listener can always work out the term, with its grouping.
   claim heard(result) == shape_of(term)
+  claim result == spoken(shape_of(term), 0, true)
 
   proof term_is_formed(term)
   proof is_heard(shape_of(term), 0, true, [])

@@ -26,6 +26,25 @@ pub spec fn links_from(links: [Link], at: Int) -> Links {
   )
 }
 
+// Forgets which name, number or string each operand is, and keeps the grouping and the parts.
+pub spec fn blank(shape: Shape) -> Shape {
+  match shape {
+    :nothing | :atom(:part(_)) => shape
+    :atom(_) => :atom(:something)
+    :chain(level, first, links) =>
+      :chain(level: level, first: blank(first), links: blank_links(links))
+  }
+}
+
+pub spec fn blank_links(links: Links) -> Links {
+  :link(operator, operand, more) = links else return :done
+  :link(operator: operator, operand: blank(operand), more: blank_links(more))
+}
+
+pub spec fn blanked(token: Token) -> Token {
+  if token is :atom(atom) and atom is not :part(_) { :atom(:something) } else { token }
+}
+
 // What a whole phrase is heard as, or none if it makes no sense.
 pub spec fn heard(tokens: [Token]) -> Shape? {
   whole = try hear(0, tokens)

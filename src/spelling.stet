@@ -83,3 +83,33 @@ pub proof fn is_in_table(operator: Operator) {
   claim Operator.all[Int(operator)] == operator
   claim operator.words.cut(' ').0 == first_word(operator)
 }
+
+// An operand never goes on past the end of another with one of the reader's words, but for the
+// sign of an exponent.
+pub proof fn operand_goes_on(short: [[u8]], long: [[u8]]) {
+  require is_operand(short), is_operand(long), short.is_prefix_of(long), short.size < long.size
+  claim not is_the_readers(long[short.size], :code) or long[short.size] == "negative".bytes
+
+  prove is_the_readers("quote", :code) and is_the_readers("byte", :code)
+  prove first_word(:negative) == "negative".bytes
+  prove every operator: Operator { first_word(operator) != "word".bytes }
+
+  if is_quoted(short) and is_quoted(long) {
+    spec start = if short[0] == "byte".bytes { 2 } else { 1 }
+    plain_words_go_on(short[start..short.size - 1], long[start..long.size - 1], :string)
+  } else if is_plain(short, :code) and is_plain(long, :code) {
+    plain_words_go_on(short, long, :code)
+  }
+}
+
+proof fn plain_words_go_on(short: [[u8]], long: [[u8]], place: Place) {
+  require is_plain(short, place), is_plain(long, place), short.is_prefix_of(long)
+  require short.size < long.size
+  decreases short.size
+  claim long[short.size] == "word".bytes or not is_the_readers(long[short.size], place)
+
+  if short.size > 0 {
+    spec size = if short[0] == "word".bytes { 2 } else { 1 }
+    plain_words_go_on(short[size..], long[size..], place)
+  }
+}

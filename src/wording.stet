@@ -1,17 +1,35 @@
 // Turns a term into the words of one phrase.
+part proofs/wording
+
 import ./detail { Detail }
-import ./grouping { Token }
+import ./grouping { Token, spoken }
+import ./listener { blank, blanked, shape_of }
 import ./names
-import ./parts { Piece }
+import ./operators { Operator }
+import ./parts { Label, Piece }
+import ./spelling { first_word, is_connective, is_operand, is_the_readers }
 import ./strings
 import ./terms { Atom, Term }
 
-pub fn words_of(term: Term, detail: Detail) -> Text {
-  grouping.tokens_of(term).map(token => say_token(token, detail)).join(" ")
+// At full detail, two phrases that have the same words have the same label, operators, parts and
+// grouping, whatever their names, numbers and strings are.
+pub proof fn never_the_same_words(a: Piece, b: Piece) {
+  claim if words_of_piece(a, :full) returns words {
+    if words_of_piece(b, :full) returns other {
+      words != other or (a.label == b.label and blank(shape_of(a.term)) == blank(shape_of(b.term)))
+    }
+  }
+
+  if words_of_piece(a, :full) returns words {
+    if words_of_piece(b, :full) returns other { phrases_match(a, words, b, other) }
+  }
 }
 
 pub fn words_of_piece(piece: Piece, detail: Detail) -> Text {
+  claim if detail == :full { says_piece(result.parts(' '), piece) }
+
   words = words_of(piece.term, detail)
+  proof label_comes_first(piece.label, words)
   match piece.label {
     :statement => words
     :part(number) => "where part {number} is {words}"
@@ -19,7 +37,40 @@ pub fn words_of_piece(piece: Piece, detail: Detail) -> Text {
   }
 }
 
+pub fn words_of(term: Term, detail: Detail) -> Text {
+  claim if detail == :full { says(result.parts(' '), term) }
+
+  texts = texts_of(grouping.tokens_of(term), detail)
+  proof joined_words(texts)
+  texts.join(" ")
+}
+
+fn texts_of(tokens: [Token], detail: Detail) -> List<Text> {
+  require tokens.size > 0 and every at in 1..tokens.size { may_follow(tokens[at - 1], tokens[at]) }
+
+  claim result.size == tokens.size and (detail != :full or are_said_as(tokens, result))
+
+  tokens.map(token => say_token(token, detail))
+}
+
+// Rules out the tokens that would run together, as `is` and `not` would. Python has an operator
+// after every operand, and an operand between each of these pairs of operators.
+fn may_follow(token: Token, next: Token) -> Bool {
+  match (token, next) {
+    (:atom(_), :atom(_) | :operator(:negative)) => false
+    (:operator(operator), :operator(:equals)) => not (10 <= operator.level <= 16)
+    (:operator(:same), :operator(:negation | :not_member)) => false
+    (:operator(:negation), :operator(:member)) => false
+    (:operator(:else_block), :operator(:if_block)) => false
+    else => true
+  }
+}
+
 fn say_token(token: Token, detail: Detail) -> Text {
+  require if token is :end_of(operator) { operator.is_bracket() }
+
+  claim if detail == :full { is_said_as(token, result.parts(' ')) }
+
   match token {
     :atom(atom) => say_atom(atom, detail)
     :operator(operator) => operator.words
@@ -30,6 +81,8 @@ fn say_token(token: Token, detail: Detail) -> Text {
 }
 
 fn say_atom(atom: Atom, detail: Detail) -> Text {
+  claim if detail == :full { is_said_as(:atom(atom), result.parts(' ')) }
+
   match atom {
     :name(name) => names.say_name(name, detail)
     :number(written) => names.say_number(written)

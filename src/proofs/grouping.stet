@@ -2,7 +2,7 @@
 part of grouping
 
 // What `say` adds.
-spec fn spoken(shape: Shape, lowest: Int, is_last: Bool) -> [Token] {
+pub spec fn spoken(shape: Shape, lowest: Int, is_last: Bool) -> [Token] {
   match shape {
     :nothing => []
     :atom(atom) => [:atom(atom)]
@@ -181,5 +181,40 @@ proof fn links_are_shortest(level: Int, tokens: [Token], is_last: Bool) {
       links_are_shortest(level, operand.rest, is_last)
       if operand.rest.size > 0 { links_are_shortest(level, operand.rest[1..], is_last) }
     }
+  }
+}
+
+// A listener gets the grouping even if they can't tell one operand from another.
+pub proof fn is_heard_blanked(term: Term) {
+  claim heard(spoken(shape_of(term), 0, true).map(token => blanked(token))) == blank(shape_of(term))
+
+  term_is_formed(term)
+  blank_is_spoken(shape_of(term), 0, true)
+  is_heard(blank(shape_of(term)), 0, true, [])
+}
+
+proof fn blank_is_spoken(shape: Shape, lowest: Int, is_last: Bool) {
+  claim spoken(blank(shape), lowest, is_last)
+    == spoken(shape, lowest, is_last).map(token => blanked(token))
+  claim is_formed(blank(shape)) == is_formed(shape)
+
+  if shape is :chain(level, first, links) {
+    blank_is_spoken(first, level + 1, false)
+    blank_links_are_spoken(links, level, is_last)
+  }
+}
+
+proof fn blank_links_are_spoken(links: Links, level: Int, is_last: Bool) {
+  claim spoken_links(blank_links(links), is_last)
+    == spoken_links(links, is_last).map(token => blanked(token))
+  claim are_formed(blank_links(links), level) == are_formed(links, level)
+
+  if links is :link(operator, operand, more) {
+    blank_is_spoken(
+      operand,
+      if operator.is_bracket() { 0 } else { operator.level + 1 },
+      is_last and more is :done,
+    )
+    blank_links_are_spoken(more, level, is_last)
   }
 }

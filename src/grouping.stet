@@ -9,6 +9,7 @@ import ./listener {
   blank_links, blanked,
 }
 import ./operators { Operator }
+import ./source { Span }
 import ./terms { Atom, Link, Term }
 
 pub type Token = atom(Atom) | operator(Operator) | end_of(Operator) | group | end_group
@@ -36,6 +37,39 @@ pub proof fn nothing_is_shorter(term: Term, other: [Token]) {
   claim tokens_of(term).size <= other.size
 
   is_shortest(0, other, true)
+}
+
+// Joining operands from the left, as in `(a - b) + c`, groups the left one only if it binds more
+// loosely than the operator. So it's nested no more than Python requires.
+pub proof fn left_run_needs_no_group(span: Span, left: Term, operator: Operator, right: Term) {
+  claim if terms.from_left(span, left, operator, right) returns joined {
+    spoken(shape_of(joined), 0, true)
+      == spoken(shape_of(left), operator.level, false)
+        + spoken_link(operator, shape_of(right), true)
+  }
+
+  if left.form is :chain(inner) {
+    last_link_is_spoken(inner.links, Link { operator, operand: right, end: span.end }, 0)
+  }
+}
+
+// The same on the right, as in `a ** (b ** c)` and `not (not a)`.
+pub proof fn right_run_needs_no_group(span: Span, left: Term, operator: Operator, right: Term) {
+  require not operator.is_bracket()
+  claim if terms.from_right(span, left, operator, right) returns joined {
+    spoken(shape_of(joined), 0, true)
+      == spoken(shape_of(left), operator.level + 1, false)
+        + [:operator(operator)]
+        + spoken(shape_of(right), operator.level, true)
+  }
+
+  if terms.from_right(span, left, operator, right) returns joined {
+    if joined.form is :chain(outer)
+        and right.form is :chain(inner)
+        and inner.level == operator.level {
+      later_links_match(outer.links, inner.links, 0)
+    }
+  }
 }
 
 // `lowest` is the lowest level that can stand here without a group. `is_last` says that nothing

@@ -1,4 +1,3 @@
-import ./source { Span }
 import ./terms
 
 const here = Span { start: 0, end: 0 }

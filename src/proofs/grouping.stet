@@ -218,3 +218,21 @@ proof fn blank_links_are_spoken(links: Links, level: Int, is_last: Bool) {
     blank_links_are_spoken(more, level, is_last)
   }
 }
+
+proof fn last_link_is_spoken(links: [Link], last: Link, at: Int) {
+  require 0 <= at <= links.size
+  decreases links.size - at
+  claim spoken_links(links_from(links + [last], at), true)
+    == spoken_links(links_from(links, at), false)
+      + spoken_link(last.operator, shape_of(last.operand), true)
+
+  if at < links.size { last_link_is_spoken(links, last, at + 1) }
+}
+
+proof fn later_links_match(longer: [Link], links: [Link], at: Int) {
+  require longer.size > 0, longer[1..] == links, at >= 0
+  decreases max(links.size - at, 0)
+  claim links_from(longer, at + 1) == links_from(links, at)
+
+  if at < links.size { later_links_match(longer, links, at + 1) }
+}

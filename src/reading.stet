@@ -1,11 +1,16 @@
 // Puts a whole reading together, a passage at a time.
+part proofs/reading
+
 import ./blocks { Ending, OpenBlock }
 import ./detail { Detail }
 import ./gist
+import ./grouping
+import ./listener { Links, Shape, blank, blank_links, shape_of }
 import ./nearness
 import ./nesting { encloses }
 import ./outline { Block, Entry }
-import ./parts
+import ./parts { Piece }
+import ./rejoining { gathered, joined, rejoined, restored, restored_links }
 import ./source { Source, Span }
 import ./summaries { Stretch }
 import ./syntax { File }
@@ -121,12 +126,46 @@ fn summary_phrase(left_out: [Entry], detail: Detail) -> Phrase {
 }
 
 fn phrases_of_entry(entry: Entry, detail: Detail, is_here: Bool) -> List<Phrase> {
+  // It has each term's phrases, and only the first can be marked.
+  spec unmarked = entry.terms.flat_map(term => phrases_of(term, detail))
+  claim result.size == unmarked.size and every at, phrase in result {
+    phrase.span == unmarked[at].span
+      and phrase.words
+        == if is_here and at == 0 {
+          "here, ".bytes + unmarked[at].words
+        } else {
+          unmarked[at].words.bytes
+        }
+  }
+
   var phrases = entry.terms.flat_map(term => phrases_of(term, detail))
   if is_here { phrases[0].words = "here, {phrases[0].words}" }
   phrases
 }
 
+// At full detail, two statements whose phrases have the same words have the same operators and
+// grouping, whatever their names, numbers and strings are, and however they're split.
+pub proof fn never_the_same_phrases(a: Term, b: Term) {
+  claim if phrases_of(a, :full) returns said {
+    if phrases_of(b, :full) returns other {
+      not has_same_words(said, other) or blank(shape_of(a)) == blank(shape_of(b))
+    }
+  }
+
+  if phrases_of(a, :full) returns said {
+    if phrases_of(b, :full) returns other {
+      if has_same_words(said, other) { statements_match(a, said, b, other) }
+    }
+  }
+}
+
+spec fn has_same_words(a: [Phrase], b: [Phrase]) -> Bool {
+  a.size == b.size and every at, phrase in a { phrase.words == b[at].words }
+}
+
 fn phrases_of(term: Term, detail: Detail) -> List<Phrase> {
+  claim result.size > 0 and (detail != :full or says_whole(result, term))
+
   pieces = parts.split(if detail == :brief { gist.gist_of(term) } else { term })
   pieces.map(piece => Phrase {
     span: piece.term.span,

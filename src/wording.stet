@@ -11,20 +11,6 @@ import ./spelling { first_word, is_connective, is_operand, is_the_readers }
 import ./strings
 import ./terms { Atom, Term }
 
-// At full detail, two phrases that have the same words have the same label, operators, parts and
-// grouping, whatever their names, numbers and strings are.
-pub proof fn never_the_same_words(a: Piece, b: Piece) {
-  claim if words_of_piece(a, :full) returns words {
-    if words_of_piece(b, :full) returns other {
-      words != other or (a.label == b.label and blank(shape_of(a.term)) == blank(shape_of(b.term)))
-    }
-  }
-
-  if words_of_piece(a, :full) returns words {
-    if words_of_piece(b, :full) returns other { phrases_match(a, words, b, other) }
-  }
-}
-
 pub fn words_of_piece(piece: Piece, detail: Detail) -> Text {
   claim if detail == :full { says_piece(result.parts(' '), piece) }
 

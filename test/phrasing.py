@@ -100,6 +100,8 @@ def check(source, heard, detail):
         first, last = (bisect_left(source.strings, place, key=lambda each: each[0]) for place in (entry.start, entry.end))
         written = [value for _, value in source.strings[first:last]]
         for sentence, in_full in zip(sentences, source.in_full[entry], strict=True):
+            if any(unicodedata.category(char) == "Cn" for _, _, words in in_full for char in words):
+                continue  # The program knows a letter that's newer than Python's Unicode tables.
             tree = with_written_strings(trees.whole_tree(in_full), written)
             pieces = trees.pieces_of(speaker.gist_of(tree) if detail == "brief" else tree)
             phrases = [phrase for _, phrase, _ in sentence]

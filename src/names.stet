@@ -81,8 +81,6 @@ fn say_plain_name(name: Str, detail: Detail) -> Text {
 
   var words = List<Text>()
   for at, chunk in chunks {
-    invariant every word in words { is_plain_text(word, :code) }
-
     if at > 0 { words.push("underscore") }
     if not chunk.is_empty() { words.push(marked(chunk, in_code)) }
   }
@@ -108,7 +106,6 @@ fn marked_piece(piece: Str, reserved: Reserved) -> Text {
   proved require not piece.has(' ')
   claim is_plain_text(result, reserved.place)
 
-  proof parts_join("word", ' ', piece)
   if reserved.has(piece) { "word {piece}" } else { piece }
 }
 
@@ -121,10 +118,6 @@ fn heard_pieces(run: Str) -> List<Text> {
   chars = run.char_list()
   var pieces: List<Text> = [""]
   for at, char in chars {
-    invariant if not run.has(' ') {
-      every piece in pieces { not piece.has(' ') }
-    }
-
     prove if not run.has(' ') { char != ' ' }
     if at > 0 and starts_piece(chars[at - 1], char, chars.get(at + 1)) { pieces.push("") }
     pieces[pieces.size - 1].push_char(char)
@@ -149,7 +142,6 @@ pub fn say_number(written: Str) -> Text {
   digits = digits_of(before)
   proof spelling.digits_are_plain(digits, :code)
   exponent = digits_of(after else return digits)
-  proof parts_join("negative", ' ', exponent)
   proof parts_join(digits, ' ', "negative".bytes + [' '] + exponent)
   "{digits} negative {exponent}"
 }

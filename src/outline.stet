@@ -93,8 +93,6 @@ fn add_branches(source: Source, node: Node, place: Place, edit entries: List<Ent
   }
 
   for handler in node.list("handlers") {
-    invariant is_nested(entries) and adds_within(old entries, entries, 2 * place.depth + 1)
-
     caught = caught_by(source, handler, is_star: node.kind == "TryStar")
     header = header_at(source, handler.span.start, [link(:except_block, caught)])
     add_branch(source, :branch, header, handler.list("body"), place, edit entries)
@@ -107,8 +105,6 @@ fn add_branches(source: Source, node: Node, place: Place, edit entries: List<Ent
   }
 
   for (keyword, field_name) in [(Operator.else_block, "orelse"), (:finally_block, "finalbody")] {
-    invariant is_nested(entries) and adds_within(old entries, entries, 2 * place.depth + 1)
-
     if node.list(field_name).is_empty() { continue }
     start = next_keyword(source, keyword.words, entries)
     header = header_at(source, start, [link(keyword, silence_at(start))])

@@ -32,7 +32,6 @@ pub fn split(take term: Term, limits: Limits = Limits {}) -> List<Piece> {
   statement = with_parts_named(term, plan, edit parts)
 
   spec defined = [shape_of(statement)] + shapes_of(parts)
-  prove defined[1..] == shapes_of(parts)
   var pieces = List<Piece>()
   add_phrases(:statement, statement, limits, edit pieces)
   for at, part in take parts {
@@ -101,6 +100,8 @@ fn with_operands_named(take term: Term, plan: Plan, edit parts: List<Term>) -> T
   var named_links = List<Link>()
   for at, link in take links {
     invariant keeps(old parts, parts, 0) and named_links.size == at
+
+    // Naming more parts doesn't change what the earlier operands stand for.
     invariant stands_for(named_first, whole_first, parts, old parts.size)
     invariant each_stands_for(named_links, whole_links, parts, old parts.size)
 
@@ -147,7 +148,6 @@ fn add_phrases(label: Label, take term: Term, limits: Limits, edit pieces: List<
 
   var start = term.span.start, from = 0
   while from < chain.links.size {
-    invariant 0 <= from <= chain.links.size
     invariant gathered(pieces)
       == if from == 0 {
         earlier

@@ -47,7 +47,6 @@ pub proof fn plain_words_join(a: [[u8]], b: [[u8]], place: Place) {
   if a.size > 0 {
     spec size = if a[0] == "word".bytes { 2 } else { 1 }
     plain_words_join(a[size..], b, place)
-    prove (a + b)[size..] == a[size..] + b
   }
 }
 
@@ -55,7 +54,6 @@ pub proof fn plain_pair(a: [u8], b: [u8], place: Place) {
   require is_plain_text(a, place), is_plain_text(b, place)
   claim is_plain_text(a + [' '] + b, place)
 
-  parts_join(a, ' ', b)
   plain_words_join(a.parts(' '), b.parts(' '), place)
 }
 
@@ -75,8 +73,6 @@ pub proof fn plain_texts_join(texts: [Text], place: Place) {
 pub proof fn digits_are_plain(digits: [u8], place: Place) {
   require digits.size > 0, digits[0].is_digit(), not digits.has(' ')
   claim is_plain_text(digits, place) and digits.parts(' ') == [digits]
-
-  parts_one(digits, ' ')
 }
 
 pub proof fn is_in_table(operator: Operator) {
@@ -90,7 +86,6 @@ pub proof fn operand_goes_on(short: [[u8]], long: [[u8]]) {
   require is_operand(short), is_operand(long), short.is_prefix_of(long), short.size < long.size
   claim not is_the_readers(long[short.size], :code) or long[short.size] == "negative".bytes
 
-  prove is_the_readers("quote", :code) and is_the_readers("byte", :code)
   prove first_word(:negative) == "negative".bytes
   prove every operator: Operator { first_word(operator) != "word".bytes }
 

@@ -71,7 +71,6 @@ pub fn say_bytes(codes: [u32], detail: Detail) -> Text {
   claim if detail == :full { is_quoted(result.parts(' ')) }
 
   spoken = say_pieces(pieces_of(codes, is_bytes: true), detail)
-  proof parts_join("byte", ' ', spoken)
   "byte {spoken}"
 }
 
@@ -106,7 +105,6 @@ fn quoted(words: [Text]) -> Text {
     spelling.plain_texts_join(words, :string)
   }
 
-  proof parts_join(inside, ' ', "unquote")
   proof parts_join("quote", ' ', inside.bytes + [' '] + "unquote")
   "quote {inside} unquote"
 }
@@ -144,7 +142,6 @@ fn numbered(word: Str, number: Size) -> Text {
   proved require is_plain_text(word, :string)
   claim is_plain_text(result, :string)
 
-  proof spelling.digits_are_plain(signed_decimal(number), :string)
   proof spelling.plain_pair(word, signed_decimal(number), :string)
   "{word} {number}"
 }

@@ -28,6 +28,7 @@ pub fn stretches_of(entries: [Entry], is_heard: [Bool]) -> List<Stretch> {
 
   var stretches = List<Stretch>(), from = 0
   while from < entries.size {
+    // The stretches so far are right, and the next begins under a header that's heard.
     invariant covers(stretches, from) and from <= entries.size
     invariant from == entries.size or has_heard_parent(entries[from], is_heard)
     invariant every stretch in stretches { fills_its_block(entries, is_heard, stretch) }
@@ -40,6 +41,8 @@ pub fn stretches_of(entries: [Entry], is_heard: [Bool]) -> List<Stretch> {
       invariant unheard(entries, is_heard, to)
         == unheard(entries, is_heard, from)
           + summarized(entries, Stretch { from, to, is_heard: is_heard[from] })
+
+      // Nothing in the run is further out than its first entry.
       invariant every at in from..to { rank(entries[at]) >= rank(entries[from]) }
 
       to += 1

@@ -35,7 +35,6 @@ proof fn end_words_are_understood(believed: [OpenBlock], open: [Block], word: St
     == believed[..kept]
 
   spec last = open.size - 1
-  prove open[kept..] == open[..last][kept..] + [open[last]]
   if kept < last {
     end_words_are_understood(believed[..last], open[..last], word, kept)
   }
@@ -93,13 +92,4 @@ pub proof fn keeps_track(
     is_heard,
     to,
   )
-
-  if entries[from].parent is some(parent) { prove knows_header(believed, entries, parent, from) }
-  spec after =
-    after_entry(believed[..blocks_kept(entries[from])], entries[from], from, is_heard[from])
-  prove every at in 0..from {
-    if is_heard[at] { knows_header(after, entries, at, to) }
-  } by {
-    prove knows_header(believed, entries, at, from)
-  }
 }

@@ -12,20 +12,10 @@ proof fn ends_with_its_block(entries: [Entry], is_heard: [Bool], stretch: Stretc
   claim fills_its_block(entries, is_heard, stretch)
   claim stretch.to == entries.size or has_heard_parent(entries[stretch.to], is_heard)
 
-  prove every at in stretch.from..stretch.to { is_in_same_block(entries, stretch.from, at) } by {
-    is_beside_or_under(entries, stretch.from, at)
-  }
-
   if stretch.to < entries.size
       and not is_heard[stretch.to]
       and entries[stretch.to].parent is some(parent)
       and parent < stretch.from {
     nesting.outer_header_is_heard(entries, is_heard, parent, stretch.from)
   }
-}
-
-proof fn is_beside_or_under(entries: [Entry], from: Int, at: Int) {
-  require is_nested(entries), 0 <= from <= at < entries.size
-  require every each in from..at + 1 { rank(entries[each]) >= rank(entries[from]) }
-  claim is_in_same_block(entries, from, at)
 }

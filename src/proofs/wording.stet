@@ -51,11 +51,7 @@ proof fn joined_words(texts: [Text]) {
   decreases texts.size
   claim texts.join(" ").parts(' ') == all_words(texts)
 
-  if texts.size > 1 {
-    joined_words(texts[1..])
-    prove texts.join(" ") == texts[0].bytes + [' '] + texts[1..].join(" ")
-    parts_join(texts[0], ' ', texts[1..].join(" "))
-  }
+  if texts.size > 1 { joined_words(texts[1..]) }
 }
 
 // Whether a token that's said with this word first can come after `token`.
@@ -83,8 +79,6 @@ proof fn longer_operator_runs_on(short: Operator, long: Operator) {
     and runs_on(short, long.words.parts(' ')[short.words.parts(' ').size])
 
   is_one_word_longer(short, long)
-  prove long.words.parts(' ')[short.words.parts(' ').size] == last_word(long)
-  last_words()
 }
 
 spec fn last_word(operator: Operator) -> [u8] { operator.words.parts(' ').last() else [] }
@@ -99,12 +93,6 @@ proof fn is_one_word_longer(short: Operator, long: Operator) {
     :elif_block => short == :else_block
     else => last_word(long) == "equals".bytes and 10 <= short.level <= 16
   }
-}
-
-proof fn last_words() {
-  claim last_word(:at_most) == "most".bytes and last_word(:at_least) == "least".bytes
-  claim last_word(:not_same) == "not".bytes and last_word(:not_member) == "in".bytes
-  claim last_word(:elif_block) == "if".bytes
 }
 
 proof fn closers_differ(a: Operator, b: Operator) {
@@ -134,18 +122,13 @@ proof fn token_begins(token: Token, words: [[u8]]) {
     :group => words[0] == "group".bytes
   }
 
-  if token is :operator(operator) { operator_begins(operator) }
-  operator_begins(:negative)
-  prove every operator: Operator { first_word(operator) != "word".bytes } by {
-    operator_begins(operator)
-  }
+  prove every operator: Operator { first_word(operator) != "word".bytes }
 }
 
 proof fn next_token_begins(token: Token, next: Token, words: [[u8]]) {
   require may_follow(token, next), is_said_as(next, words)
   claim words.size > 0 and may_begin_next(token, words[0])
 
-  token_begins(next, words)
   if next is :operator(operator) { operator_begins(operator) }
   prove first_word(:equals) == "equals".bytes and first_word(:negation) == "not".bytes
   prove first_word(:member) == "in".bytes and first_word(:if_block) == "if".bytes
@@ -178,8 +161,6 @@ proof fn tokens_match(a: [Token], a_texts: [Text], b: [Token], b_texts: [Text]) 
   decreases a.size
   claim a.map(token => blanked(token)) == b.map(token => blanked(token))
 
-  if a.size > 0 { token_begins(a[0], a_texts[0].parts(' ')) }
-  if b.size > 0 { token_begins(b[0], b_texts[0].parts(' ')) }
   if a.size > 0 and b.size > 0 {
     if a_texts[0].parts(' ').size <= b_texts[0].parts(' ').size {
       heads_match(a, a_texts, b, b_texts)
@@ -198,11 +179,7 @@ proof fn heads_match(a: [Token], a_texts: [Text], b: [Token], b_texts: [Text]) {
 
   spec short = a_texts[0].parts(' ')
   spec long = b_texts[0].parts(' ')
-  prove short + all_words(a_texts[1..]) == long + all_words(b_texts[1..])
-  if a.size > 1 {
-    next_token_begins(a[0], a[1], a_texts[1].parts(' '))
-    prove all_words(a_texts)[short.size] == a_texts[1].parts(' ')[0]
-  }
+  if a.size > 1 { next_token_begins(a[0], a[1], a_texts[1].parts(' ')) }
 
   first_tokens_match(a[0], short, b[0], long)
 }
@@ -280,7 +257,6 @@ pub proof fn phrases_match(a: Piece, a_text: [u8], b: Piece, b_text: [u8]) {
     spec words = a_text.parts(' ')
     term_begins(words[label_words(a.label).size..], a.term)
     term_begins(words[label_words(b.label).size..], b.term)
-    prove a.label == b.label
     terms_match(words[label_words(a.label).size..], a.term, b.term)
   }
 }

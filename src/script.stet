@@ -56,8 +56,14 @@ fn lines_of(source: Source, passage: Passage, has_positions: Bool) -> Text {
 
 // The full stop makes a speech system pause.
 fn line(source: Source, span: Span, words: Str, has_positions: Bool) -> Text {
+  // Only a range and a tab can come before the words.
   claim result.ends_with("{words}.\n")
+  claim result.size
+    == words.size + 2 + if has_positions { range_of(source, span).size + 1 } else { 0 }
 
-  if not has_positions { return "{words}.\n" }
-  "{source.position_of(span.start)}-{source.position_of(span.end)}\t{words}.\n"
+  if has_positions { "{range_of(source, span)}\t{words}.\n" } else { "{words}.\n" }
+}
+
+fn range_of(source: Source, span: Span) -> Text {
+  "{source.position_of(span.start)}-{source.position_of(span.end)}"
 }

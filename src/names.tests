@@ -24,6 +24,14 @@ test "a name can't pass for an operator or a grouping word" {
   expect say_name("word", :full) == "word word"
 }
 
+test "punctuation or an invisible character in a name is said by its code" {
+  expect say_name("a·plus·b", :full) == "a character 183 word plus character 183 b"
+  expect say_name("pl\u{fe0f}us", :full) == "pl character 65039 us"
+  expect say_name("\u{1160}", each(Detail.all)) == "character 4448"
+  expect say_name("end‿if", :normal) == "word end character 8255 if"
+  expect say_name("हिंदी", each(Detail.all)) == "हिंदी"
+}
+
 test "below full detail, a name is marked only if it begins as the reader would" {
   expect say_name("end_if", :normal) == "word end if"
   expect say_name("endIf", each(Detail.brief, :normal)) == "word endIf"

@@ -12,6 +12,13 @@ test "at full detail, every character can be heard" {
   expect say_bytes([0x61, 0xe9], :full) == "byte quote a character 233 unquote"
 }
 
+test "an accent is said by its code, unless it's on a letter" {
+  expect said("[\u{300}-\u{36f}]")
+    == "quote left bracket character 768 dash character 879 right bracket unquote"
+  expect said("1\u{301}") == "quote 1 character 769 unquote"
+  expect said("e\u{323}\u{302} हिंदी") == "quote e\u{323}\u{302} हिंदी unquote"
+}
+
 test "a string can't end itself, or pass for its own punctuation" {
   expect said("a unquote plus b") == "quote a word unquote word plus b unquote"
   expect said("Comma,") == "quote word Comma comma unquote"

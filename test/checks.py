@@ -18,6 +18,7 @@ import listener
 import needless
 import phrasing
 from phrasing import is_name
+from speaker import INVISIBLE
 
 Phrase = collections.namedtuple("Phrase", "start end words")
 REACHES = {"brief": 0, "normal": 5, "full": None}
@@ -31,7 +32,17 @@ def reading_of(file, *arguments):
         *numbers, words = re.fullmatch(r"(\d+):(\d+)-(\d+):(\d+)\t(.+)\.", line).groups()
         numbers = tuple(map(int, numbers))
         phrases.append(Phrase(numbers[:2], numbers[2:], words))
+        check_can_be_said(words)
     return phrases
+
+
+def check_can_be_said(words):
+    """Outside ASCII, speech says only letters, digits and the marks on letters. Python's tables
+    don't have the newest of those, which it calls Cn."""
+    for before, char in re.findall("(?=(.)([^ -~]))", f" {words}"):
+        kinds = unicodedata.category(before) + unicodedata.category(char)
+        is_said = re.fullmatch("..(L.|Nd|Cn)|([LM].|Cn)M[nc]", kinds) and not INVISIBLE.match(char)
+        assert is_said, f"speech would skip {char!a} in {words!a}"
 
 
 class AsHeard(ast.NodeTransformer):

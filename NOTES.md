@@ -29,5 +29,5 @@
 - Capitals are kept as written but not announced, so names or strings that differ only in them may sound alike. A run such as `xPlusY` is split into words if one of them needs "word" before it, or if the whole run spells one of the reader's words, as `pLUS` does.
 - Below full detail, a name gets "word" only if it begins with a digit or one of the reader's words, as `_1st`, `end_if` and `endIf` do. So a name may sound like an expression, but not like a header, the end of a block or a summary.
 - Below full detail, a string of more than three words loses its punctuation. It's cut after 12 words, or 4 at brief detail, and the reading says how many more it has.
-- A character in a string that has no name here and isn't a letter or a digit is said by its decimal code, as in "character 27".
+- A character in a string or a name is said by its decimal code, as in "character 27", if it has no name here and isn't a visible letter, a digit or a mark on a letter.
 - A file with no statements is read as "no statements".

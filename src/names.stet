@@ -72,7 +72,7 @@ fn say_plain_name(name: Str, detail: Detail) -> Text {
   claim if detail == :full { is_plain_text(result, :code) }
 
   chunks = name.split('_').list()
-  sounded = chunks.filter(chunk => not chunk.is_empty())
+  sounded = chunks.flat_map(chunk => sounded_runs(chunk))
   if detail != :full and not sounded.is_empty() {
     spoken = sounded.join(" ")
     needs_mark = in_code.has(heard_pieces(sounded[0])[0]) or sounded[0][0].is_digit()
@@ -82,11 +82,42 @@ fn say_plain_name(name: Str, detail: Detail) -> Text {
   var words = List<Text>()
   for at, chunk in chunks {
     if at > 0 { words.push("underscore") }
-    if not chunk.is_empty() { words.push(marked(chunk, in_code)) }
+    for run in sounded_runs(chunk) { words.push(marked(run, in_code)) }
   }
 
   proof spelling.plain_texts_join(words, :code)
   words.join(" ")
+}
+
+// Whether speech says this character. It says an accent or another mark only as part of a letter,
+// so `run` is the letters and digits that come just before.
+pub fn is_sounded(char: Char, run: Str) -> Bool {
+  claim if result { char != ' ' }
+
+  if unicode.is_default_ignorable(char) { return false }
+  if not is_mark(char) { return unicode.is_letter(char) or unicode.is_digit(char) }
+  var before = run
+  before.next_back() is some(last) and not unicode.is_digit(last)
+}
+
+fn is_mark(char: Char) -> Bool { unicode.category(char) is :nonspacing_mark | :spacing_mark }
+
+// Python allows a few characters in a name that speech would skip. Each is said by its code.
+fn sounded_runs(chunk: Str) -> List<Text> {
+  claim every run in result { not run.has(' ') }
+
+  var runs: List<Text> = [""]
+  for char in chunk.char_list() {
+    invariant runs.size > 0 and every run in runs { not run.has(' ') }
+
+    if is_sounded(char, runs[runs.size - 1]) {
+      runs[runs.size - 1].push_char(char)
+    } else {
+      runs.append(["character", "{Int(char)}", ""])
+    }
+  }
+
+  runs.filter(run => not run.is_empty())
 }
 
 // Puts "word" before each piece of a run of letters and digits that would be misheard.

@@ -1,6 +1,5 @@
 // Says what a string holds, between "quote" and "unquote", with no punctuation left for a speech
 // system to drop.
-import unicode
 import ./detail { Detail }
 import ./names
 import ./spelling { is_plain_text, is_quoted }
@@ -151,7 +150,7 @@ fn pieces_of(codes: [u32], is_bytes: Bool) -> List<Piece> {
   while at < codes.size {
     start = at
     var word = ""
-    while word_character(codes, at, is_bytes) is some(char) {
+    while word_character(codes, at, word, is_bytes) is some(char) {
       word.push_char(char)
       at += 1
     }
@@ -168,16 +167,14 @@ fn pieces_of(codes: [u32], is_bytes: Bool) -> List<Piece> {
 }
 
 // An apostrophe between two letters belongs to its word, as in "don't".
-fn word_character(codes: [u32], at: Int, is_bytes: Bool) -> Char? {
+fn word_character(codes: [u32], at: Int, word: Str, is_bytes: Bool) -> Char? {
   char = try Char.of(try codes.get(at))
   if is_bytes and Int(char) > 127 { return none }
   if char == '\'' and is_ascii_letter(codes.get(at - 1)) and is_ascii_letter(codes.get(at + 1)) {
     return char
   }
 
-  is_mark = unicode.category(char) is :nonspacing_mark | :spacing_mark
-  is_sounded = unicode.is_letter(char) or unicode.is_digit(char) or is_mark
-  if is_sounded and not unicode.is_default_ignorable(char) { char } else { none }
+  if names.is_sounded(char, word) { char } else { none }
 }
 
 fn is_ascii_letter(code: u32?) -> Bool { code is some(65..=90) | some(97..=122) }

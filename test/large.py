@@ -20,6 +20,7 @@ assert words_of("def f(a):\n    if a:\n        return g(a.b, 1) * (2 + c)\n" * 5
 ]
 assert times_heard("é", "[" + "'é', " * 100_000 + "]") == 100_000
 assert times_heard("ab", "'" + "ab c, " * 200_000 + "'") == 200_000
+assert times_heard("character", "'" + "ที่" * 200_000 + "'") == 0  # Thai has many marks, and no spaces.
 
 # These are close to the deepest that Python parses.
 assert times_heard("plus", "a" + " + a" * 2800) == 2800

@@ -91,6 +91,13 @@ class Words:
             after_word = word in (None, "word")
         return text
 
+    def character(self):
+        """Takes a character of a name that's said by its code, if one comes next."""
+        if not re.fullmatch(r"character \d+", " ".join(self.left[:-3:-1])):
+            return None
+        self.next()
+        return chr(int(self.next()))
+
     def number(self):
         digits = self.next()
         is_cut = re.fullmatch(r"[\d.]+[eE]", digits) and self.next() == "negative"
@@ -106,7 +113,8 @@ def hear(text):
         if words.left[-1][0].isdigit() and not in_name:
             items.append(("number", words.number()))
             continue
-        word = words.known(VOCABULARY | {"word", "underscore", "dunder"})
+        character = words.character()
+        word = None if character else words.known(VOCABULARY | {"word", "underscore", "dunder"})
         if word in BRACKETS:
             items.append((BRACKETS[word], []))
             open_brackets.append(items[-1])
@@ -121,7 +129,7 @@ def hear(text):
         elif word in SYMBOLS:
             items.append(("operator", word))
         else:
-            piece = {"underscore": "_", "dunder": "$"}.get(word) or words.next()
+            piece = character or {"underscore": "_", "dunder": "$"}.get(word) or words.next()
             items.append(("name", (items.pop()[1] if in_name else "") + piece))
     return open_brackets[0][1]
 

@@ -27,9 +27,20 @@ def marked(run, reserved):
     return run if spoken == pieces and run.lower() not in reserved else " ".join(spoken)
 
 
+def sounded_in(text):
+    """Says of each character whether speech says it. A mark has to be on a letter."""
+    is_on_letter = False
+    for char in text:
+        kind = "" if INVISIBLE.match(char) else unicodedata.category(char)
+        is_on_letter = kind.startswith("L") or is_on_letter and kind in ("Mn", "Mc")
+        yield is_on_letter or kind == "Nd"
+
+
 def say_name(name, detail):
     dunder = re.fullmatch("__(.+)__", name)
-    chunks = re.findall("_|[^_]+", dunder[1] if dunder else name)
+    name = dunder[1] if dunder else name
+    spelled_out = (char if is_said or char == "_" else f" character {ord(char)} " for char, is_said in zip(name, sounded_in(name)))
+    chunks = re.findall("_|[^_ ]+", "".join(spelled_out))
     if detail == "full" or set(chunks) == {"_"}:
         words = ["underscore" if chunk == "_" else marked(chunk, READERS_WORDS) for chunk in chunks]
     else:
@@ -44,11 +55,11 @@ def runs_of(value):
     is_bytes = isinstance(value, bytes)
     text = value.decode("latin-1") if is_bytes else value
     apostrophes = {found.start() for found in re.finditer("(?<=[A-Za-z])'(?=[A-Za-z])", text)}
+    is_sounded = list(sounded_in(text))
 
     def key(each):
         at, char = each
-        is_sounded = re.fullmatch("L.|Nd|Mn|Mc", unicodedata.category(char)) and not INVISIBLE.match(char)
-        return True if at in apostrophes or is_sounded and (char.isascii() or not is_bytes) else char
+        return True if at in apostrophes or is_sounded[at] and (char.isascii() or not is_bytes) else char
 
     return [(kind is True, "".join(char for _, char in run)) for kind, run in itertools.groupby(enumerate(text), key)]
 

@@ -24,6 +24,13 @@ test "a name can't pass for an operator or a grouping word" {
   expect say_name("word", :full) == "word word"
 }
 
+test "the reader's words are found where a name changes script" {
+  expect say_name("αplusβ", :full) == "α word plus β"
+  expect say_name("ユーザーin一覧", :full) == "ユーザー word in 一覧"
+  expect say_name("end甲", :normal) == "word end甲"
+  expect say_name("inès", each(Detail.all)) == "inès"
+}
+
 test "punctuation or an invisible character in a name is said by its code" {
   expect say_name("a·plus·b", :full) == "a character 183 word plus character 183 b"
   expect say_name("pl\u{fe0f}us", :full) == "pl character 65039 us"

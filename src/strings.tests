@@ -24,6 +24,13 @@ test "a string can't end itself, or pass for its own punctuation" {
   expect said("Comma,") == "quote word Comma comma unquote"
 }
 
+test "an apostrophe or another script can't hide the end of a string" {
+  expect said("a'unquote'b") == "quote a apostrophe word unquote apostrophe b unquote"
+  expect said("un'quote") == "quote un apostrophe quote unquote"
+  expect said("甲unquote乙") == "quote 甲 word unquote 乙 unquote"
+  expect said("rock'n'roll") == "quote rock'n'roll unquote"
+}
+
 test "below full detail, prose loses its punctuation and says how much of it is cut" {
   expect said("a.txt", :normal) == "quote a dot txt unquote"
   expect said("Well, that is: all!", :normal) == "quote Well that is all unquote"

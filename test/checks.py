@@ -79,6 +79,16 @@ def check_round_trip(text, phrases):
         assert ast.dump(actual) == ast.dump(expected), f"{ast.unparse(expected)}\nwas heard as\n{ast.unparse(actual)}"
 
 
+def check_without_apostrophes(phrases):
+    """Speech may join the words on each side of an apostrophe, or part them. Either way, a
+    listener has to get the same operators and operands, but for apostrophes and spaces."""
+    for sentence in listener.sentences(phrases):
+        for _, phrase, words in sentence:
+            if "'" in words:
+                heard = (str(listener.hear(words.replace("'", sound))) for sound in ("'", "", " "))
+                assert len({re.sub(r"""['"\\ ]""", "", each) for each in heard}) == 1, phrase
+
+
 class Source:
     """A file's tokens, statements and full reading, at positions that count characters from 1."""
 
@@ -148,6 +158,7 @@ def check_positions(source, phrases):
 
 def check_full_reading(source):
     check_round_trip(source.text, source.full_reading)
+    check_without_apostrophes(source.full_reading)
     needless.check(source.full_reading)
     phrasing.check(source, source.in_full, "full")
     if source.has_good_tokens:

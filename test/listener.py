@@ -2,7 +2,7 @@
 
 It knows nothing of how tightly Python's operators bind. It swaps words for symbols, writes
 parentheses where it hears a group, and leaves the rest to Python's parser. It ignores capitals in
-the reader's words, and hears xPlusY as three words, as someone listening would.
+the reader's words, and hears xPlusY or αplusβ as three words, as someone listening would.
 """
 import re
 import unicodedata
@@ -44,6 +44,10 @@ CHARACTERS = table(r"""bang !; double quote "; hash #; dollar $; percent %; ampe
 CHARACTERS |= {"space": " ", "tab": "\t", "newline": "\n", "carriage return": "\r", "semicolon": ";"}
 
 
+def is_latin(char):
+    return "LATIN" in unicodedata.name(char, "") or char in "ªº"
+
+
 def as_heard(text):
     """Puts a space wherever a speech system would break a word, as in "xml Parser 2"."""
     kinds = [unicodedata.category(char) for char in text] + [""]
@@ -53,7 +57,8 @@ def as_heard(text):
         in_word = at > 0 and (before[0] in "LMNP") and kind[0] in "LMNP"
         in_word = in_word and all(c in "'_·" or unicodedata.category(c)[0] != "P" for c in text[at - 1 : at + 1])
         is_capital = kind == "Lu" and (before != "Lu" or kinds[at + 1] == "Ll")
-        if in_word and (is_capital or (before == "Nd") != (kind == "Nd")):
+        is_new_script = kind[0] == "L" and before[:1] in ("L", "M") and is_latin(text[at - 1]) != is_latin(char)
+        if in_word and (is_capital or is_new_script or (before == "Nd") != (kind == "Nd")):
             heard.append(" ")
         heard.append(char)
     return "".join(heard)
@@ -68,7 +73,7 @@ class Words:
 
     def known(self, phrases):
         """Takes the longest of these phrases that comes next, if any does."""
-        if self.left and not self.left[-1].islower() or not self.left[-1].isalpha():
+        if not re.fullmatch("[a-z]+", self.left[-1]):
             self.left[-1:] = as_heard(self.left[-1]).split(" ")[::-1]
         for size in 3, 2, 1:
             phrase = " ".join(self.left[: -size - 1 : -1]).lower()

@@ -26,7 +26,8 @@
 - A statement or a part that's still over 20 goes on in further phrases. Each has as many operators with their operands as fit in 20, and at least one.
 - A statement's parts are numbered from 1, and each is followed by those inside it.
 - All that's inside an f-string points to the whole f-string, since Python 3.11's positions there are unreliable.
-- Capitals are kept as written but not announced, so names or strings that differ only in them may sound alike. A run such as `xPlusY` is split into words if one of them needs "word" before it, or if the whole run spells one of the reader's words, as `pLUS` does.
+- Capitals are kept as written but not announced, so names or strings that differ only in them may sound alike. A run such as `xPlusY` or `αplusβ` is split into words, at capitals, digits and the edges of Latin letters, if one of them needs "word" before it, or if the whole run spells one of the reader's words, as `pLUS` does.
+- An apostrophe between two letters of a string is left in its word, as in "don't". Where a string's punctuation is said, it's named if it hides one of the reader's words, as in "star's" or "un'quote".
 - Below full detail, a name gets "word" only if it begins with a digit or one of the reader's words, as `_1st`, `end_if` and `endIf` do. So a name may sound like an expression, but not like a header, the end of a block or a summary.
 - Below full detail, a string of more than three words loses its punctuation. It's cut after 12 words, or 4 at brief detail, and the reading says how many more it has.
 - A character in a string or a name is said by its decimal code, as in "character 27", if it has no name here and isn't a visible letter, a digit or a mark on a letter.

@@ -140,7 +140,7 @@ fn marked_piece(piece: Str, reserved: Reserved) -> Text {
   if reserved.has(piece) { "word {piece}" } else { piece }
 }
 
-// Splits a run where a speech system would, so that xPlusY is x, Plus and Y.
+// Splits a run where a speech system would, so that xPlusY and αplusβ have three pieces each.
 fn heard_pieces(run: Str) -> List<Text> {
   claim if not run.has(' ') {
     every piece in result { not piece.has(' ') }
@@ -159,9 +159,15 @@ fn heard_pieces(run: Str) -> List<Text> {
 
 fn starts_piece(before: Char, char: Char, after: Char?) -> Bool {
   if unicode.is_digit(before) != unicode.is_digit(char) { return true }
+  if unicode.is_letter(char) and before != '\'' and is_latin(before) != is_latin(char) {
+    return true
+  }
+
   is_capitalized = after is some(next) and unicode.is_lower(next)
   unicode.is_upper(char) and (not unicode.is_upper(before) or is_capitalized)
 }
+
+fn is_latin(char: Char) -> Bool { unicode.script(char) == :latin }
 
 type Digits = Text where it.size > 0 and it[0].is_digit() and not it.has(' ')
 

@@ -114,7 +114,7 @@ fn spelled(pieces: [Piece]) -> List<Text> {
   var words = List<Text>()
   for at, piece in pieces {
     match piece {
-      :word(word) => words.push(names.marked(word, in_string))
+      :word(word) => words.append(spelled_word(word))
       // Two words can only be apart because of a space, so one space needs no saying.
       :symbol(32, 1)
         if 0 < at < pieces.size - 1
@@ -129,6 +129,26 @@ fn spelled(pieces: [Piece]) -> List<Text> {
 
   words
 }
+
+// Speech may part a word at an apostrophe, or pass over it. If either would leave one of the
+// reader's words, as in "star's" or "un'quote", the apostrophe is said by its name.
+fn spelled_word(word: Word) -> List<Text> {
+  claim every each in result { is_plain_text(each, :string) }
+
+  sides = word.split('\'').list()
+  can_be_misheard = sides.any(side => needs_marks(side)) or needs_marks(word.replace("'", ""))
+  if not can_be_misheard { return [names.marked(word, in_string)] }
+
+  var words = List<Text>()
+  for at, side in sides {
+    if at > 0 { words.push(symbol_name(u32('\''))) }
+    words.push(names.marked(side, in_string))
+  }
+
+  words
+}
+
+fn needs_marks(run: Word) -> Bool { names.marked(run, in_string) != run }
 
 fn symbol_name(code: u32) -> Text {
   claim is_plain_text(result, :string)

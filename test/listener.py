@@ -98,7 +98,7 @@ class Words:
 
     def character(self):
         """Takes a character of a name that's said by its code, if one comes next."""
-        if not re.fullmatch(r"character \d+", " ".join(self.left[:-3:-1])):
+        if not re.fullmatch("character [0-9]+", " ".join(self.left[:-3:-1])):
             return None
         self.next()
         return chr(int(self.next()))

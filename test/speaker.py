@@ -67,7 +67,9 @@ def runs_of(value):
 def spelled(runs):
     for at, (is_word, text) in enumerate(runs):
         if is_word:
-            yield marked(text, STRING_WORDS)
+            sides = text.split("'")
+            is_safe = all(marked(each, STRING_WORDS) == each for each in [*sides, "".join(sides)])
+            yield " apostrophe ".join(marked(each, STRING_WORDS) for each in ([text] if is_safe else sides))
         elif not (text == " " and 0 < at < len(runs) - 1 and runs[at - 1][0] and runs[at + 1][0]):
             yield SYMBOL_NAMES.get(text[0], f"character {ord(text[0])}") + f" repeated {len(text)}" * (len(text) > 1)
 

@@ -24,6 +24,16 @@ test "a file's declared encoding, byte-order mark and line ends are honored" {
   expect marked.module.child("body").span == Span { start: 0, end: 5 }
 }
 
+test "a file is accepted whatever encoding its comments are in, if Python accepts it" {
+  (before, after) = each(
+    ("# coding: latin-1, by Jos", "\nx = 1"),
+    ("# Jos", "\n# coding: latin-1\nx = 1"),
+    ("# coding: mac-roman\rx = '", "'\r"),
+    ("x = 1  # Jos", "\n"),
+  )
+  expect parse(concat([before, [0xe9], after])).module.child("body").kind == "Assign"
+}
+
 test "a file isn't run" {
   expect parse("import os\nos._exit(1)\n").module.list("body").size == 2
 }

@@ -17,7 +17,7 @@
 
 ## Other rules
 - Comments aren't read, since Python's tree doesn't have them. A docstring is a statement like any other.
-- A file that Python 3.11 can't parse gets no reading, even if the mistake is far from the cursor.
+- A file that Python 3.11 can't parse gets no reading, even if the mistake is far from the cursor. Its encoding is worked out as for an import, so a comment in a UTF-8 file may have stray bytes.
 - The cursor chooses a statement or a header, and not a piece of one. Between statements it chooses the next, in a comment beside one it chooses that one, and after them all it chooses the last. A position that's more than one column past the end of its line is refused.
 - Reach is counted from the first and last lines of the cursor's statement. A statement that has a line within reach is read whole.
 - A summary stays inside one block. Above brief detail it names up to three of the outermost blocks that it stands for, and counts the rest. One that stands for later branches of a statement says how many they are.

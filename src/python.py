@@ -1,9 +1,9 @@
 """The Python side of python.stet. It parses a file, and never runs it."""
 import ast
 import gc
-import importlib.util
 import itertools
 import sys
+import tokenize
 import warnings
 
 from stet import Answer, Item, Parsed, Refusal, Span
@@ -19,9 +19,10 @@ LITERALS = (ast.Constant, ast.MatchSingleton)
 
 
 def parse(file):
+    file = file.replace(b"\r\n", b"\n").replace(b"\r", b"\n")
     try:
-        text = importlib.util.decode_source(file)
-        tree = ast.parse(text, feature_version=(3, 11))
+        tree = ast.parse(file, feature_version=(3, 11))
+        text = text_of(file)
     except SyntaxError as error:
         return Answer.refused(Refusal(error.msg, error.lineno))
     except (ValueError, LookupError) as error:  # The bytes don't suit the file's encoding.
@@ -29,6 +30,13 @@ def parse(file):
     except (RecursionError, MemoryError):
         return Answer.refused(Refusal("too deeply nested for Python to parse", None))
     return Answer.parsed(Parsed(text, flatten(tree, text.encode())))
+
+
+def text_of(file):
+    """Python's parser lets a comment have bytes that aren't UTF-8, but tokenize doesn't."""
+    top = (line.decode(errors="replace").encode() for line in file.split(b"\n", 2)[:2])
+    encoding, _ = tokenize.detect_encoding(top.__next__)
+    return file.decode(encoding, "replace" if encoding.startswith("utf-8") else "strict")
 
 
 def children_of(node):

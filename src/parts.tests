@@ -77,6 +77,15 @@ test "parts have positions even where Python's tree gives none" {
   expect phrases(`f"{a}{b}{c}{d}"`).last() == `f"{a}{b}{c}{d}": continuing inserting d`
 }
 
+test "a phrase from inside an f-string points to that string, whatever is around it" {
+  (code, string) = each(
+    (`g(f"{h(a, b, c, d, k=1)}")`, `(f"{h(a, b, c, d, k=1)}")`),
+    (`g(f"{(lambda a, b, c, d, e=1: 0)}")`, `(f"{(lambda a, b, c, d, e=1: 0)}")`),
+    (`n * f"{(lambda *a, b, c, d: 0)}"`, `f"{(lambda *a, b, c, d: 0)}"`),
+  )
+  expect phrases(code)[1..].all(phrase => phrase.starts_with("{string}: "))
+}
+
 // Builds a term as a stack machine would, so that any list of steps makes one.
 type Step = operand | join(Joint)
 

@@ -46,6 +46,15 @@ def every_statement():
         yield statement.strip().replace("$", filled(form, "wxyz"))
 
 
+def every_f_string():
+    """Each form in an f-string that's split, beside each symbol that the form itself may have."""
+    runs = ["g(a, b, c, d, e, f, k=$, **$)", "g(*$, $, k=$)", "{**$, $: $}", "g[$:, :$]", "lambda a, *, b=$: $", "lambda *a, b=$, **c: $"]
+    runs += ["lambda a, b=$, /: $", f"lambda {', '.join('abcdefghijkl')}=$, /: $"]
+    for form, around in itertools.product(FORMS + runs, ["$", "g($)", "a * $", "a ** $", "g(($), b)", "g(a, $, b / c)"]):
+        inner = filled(form, ["a * b + c * d"] * 4)
+        yield around.replace("$", f'f"{{[{inner}, {", ".join([filled(form, "wxyz")] * 8)}]}}"')
+
+
 def misleading_atom(rng):
     words = rng.choices(WORDS, k=rng.randint(1, 3))
     name = rng.choice(["_".join(words), "".join(map(str.title, words)), f"__{words[0]}__", f"{words[0]}1"])
@@ -72,5 +81,6 @@ def check(lines):
 if __name__ == "__main__":
     rng = random.Random(1)
     lines = [*(random_expression(rng, rng.randint(1, 6)) for _ in range(1500)), *every_pair(), *every_statement()]
+    lines += every_f_string()
     with multiprocessing.Pool() as pool:
         pool.map(check, [lines[at::8] for at in range(8)], chunksize=1)

@@ -79,6 +79,11 @@ def is_balanced(tokens):
     return sum(steps) == 0 and min(itertools.accumulate(steps), default=0) >= 0
 
 
+def is_one_string(tokens):
+    """It may be written in several pieces, and have parentheses around it."""
+    return is_balanced(tokens) and all(each.type == tokenize.STRING or each.string in "()" for each in tokens)
+
+
 def check_ranges(source, phrases, pieces):
     """A range has just the operands that its phrase stands for. The phrases of one part or statement
     follow each other with no gap, and together close each bracket that they open."""
@@ -90,7 +95,10 @@ def check_ranges(source, phrases, pieces):
             meant = list(operands_meant(piece.tree, parts, in_f_strings, number in in_f_strings))
             assert list(operands_written(source.tokens_in(phrase))) == (["string"] if number in in_f_strings else meant), phrase
             assert {phrase.start, phrase.end} <= source.edges, phrase
-        assert number in in_f_strings or all(a.end == b.start for a, b in itertools.pairwise(own)), own
+        if number in in_f_strings:
+            assert all(is_one_string(source.tokens_in(phrase)) for phrase in own), own
+        else:
+            assert all(a.end == b.start for a, b in itertools.pairwise(own)), own
         assert is_balanced(source.tokens_in(own[0]._replace(end=own[-1].end))), own
 
 

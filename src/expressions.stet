@@ -47,7 +47,7 @@ pub fn expression(source: Source, node: Node) -> Term {
     "DictComp" => prefix(span, :dictionary, comprehension(source, node))
     "GeneratorExp" => prefix(span, :generator, comprehension(source, node))
     "Lambda" => lambda(source, span, node)
-    "JoinedStr" => prefix(span, :f_string, f_string_pieces(source, span, node))
+    "JoinedStr" => f_string(source, span, node)
     else => panic("Python 3.11 has no other expression")
   }
 }
@@ -318,6 +318,12 @@ fn gathering(source: Source, symbol: Str, operator: Operator, node: Node) -> Ter
   }
 
   terms.from_right(source.with_prefix(symbol, node.span), nothing(node.span), operator, named)
+}
+
+// Each node in an f-string has the whole string's position, so widening one can only take in
+// what's outside the string. That's undone here.
+fn f_string(source: Source, span: Span, node: Node) -> Term {
+  terms.all_at(span, prefix(span, :f_string, f_string_pieces(source, span, node)))
 }
 
 fn f_string_pieces(source: Source, span: Span, node: Node) -> Term {

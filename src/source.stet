@@ -117,8 +117,7 @@ pub fn Source.with_parentheses(self, span: Span) -> Span {
   }
 }
 
-// Widens a span to take in a symbol such as `**` that comes just before it. In an f-string, where
-// every span is the whole string, there's nothing to take in.
+// Widens a span to take in a symbol such as `**` that comes just before it, if it does.
 pub fn Source.with_prefix(self, prefix: Str, span: Span) -> Span {
   last = @code[..span.start].find_last_where(byte => not is_blank(byte)) else return span
   if not @code[..last + 1].ends_with(prefix) { return span }

@@ -67,9 +67,8 @@ pub fn from_right(span: Span, take left: Term, operator: Operator, take right: T
     :chain(inner) if inner.level == operator.level => {
       Chain { first, links, .. } = take inner
 
-      // A silent operand takes up no source, except in an f-string, where every span is the same.
-      is_silent = first.form is :nothing and right.span.start > span.start
-      end = if is_silent { right.span.start } else { first.span.end }
+      // A silent operand takes up no source.
+      end = if first.form is :nothing { right.span.start } else { first.span.end }
       chain(span, left, [Link { operator, operand: first, end }] + links)
     }
     form => chain(span, left, [link(operator, Term { span: right.span, form })])
@@ -93,4 +92,11 @@ pub fn series(operator: Operator, take items: List<Term>) -> Term {
 
 pub fn pair(take left: Term, operator: Operator, take right: Term) -> Term {
   series(operator, [left, right])
+}
+
+// Points a term, and all that's in it, to one span.
+pub fn all_at(span: Span, term: Term) -> Term {
+  :chain(inner) = term.form else return Term { span, form: term.form }
+  links = inner.links.map(each => link(each.operator, all_at(span, each.operand)))
+  chain(span, all_at(span, inner.first), links)
 }

@@ -3,8 +3,11 @@
 ## Open questions
 - **Does full detail leave out distant blocks?** SPEC.md doesn't say. Here it reads the whole file, so that every expression gets its wording, unless `--reach` asks for less.
 - **What counts as one statement?** Here it's whatever Python's ast module calls one, at any depth. So an `elif` counts, and an `else`, `except`, `finally`, `case` or decorator doesn't.
-- **How far does "the same wording" go?** Here grouping never rests on punctuation or capitals within a phrase, since a speech system may drop both. But a name that only sounds like one of the reader's words, as `thymes` or `notin` might, isn't detected.
-- **Which grouping words could the rules do without?** Here a "group" is needed if Python needs parentheses there, even where no other reading would make sense, as in `await (await x)`. An expression in an f-string is grouped as it would be in a call, and `with a as *b`, which parses but can't compile, gets a group too. The end of several blocks names only the outermost kind, once for each, though a mix of kinds could sometimes be shorter.
+- **How far does "the same wording" go?** Here grouping never rests on punctuation or capitals within a phrase, since a speech system may drop both. But a name that only sounds like one of the reader's words, as `thymes` or `notin` might, isn't detected, and `three_statements_left_out` sounds like a summary below full detail. Nor are capitals announced, so `Total = total` is heard as one name twice, and the strings "left1" and "left 1" get the same words.
+- **May the default detail mislead?** SPEC.md promises exact wording only at full detail. At normal detail, `x_minus_one * 2` is worded as `x - one * 2` is, and a string of more than three words loses its punctuation with no warning. So the pattern `^[a-z]+\d{2,4}$` is "a z d 2 4", and "from -1.5 to 2" is "from 1 5 to 2". Saying underscores, or keeping the punctuation of what isn't prose, would take more words.
+- **Should a brief reading count a long tuple?** Here it counts only what's in a bracket that's spoken. `x = [...]` with 200 items is "list 200 items", but `x = (...)` needs no spoken bracket, so all 200 are read. So are a function's parameters and an import's names.
+- **Should a file with a mistake be read as far as it can be?** Here it gets only Python's message and line, since ast gives no tree for it. Comments aren't read either, so a programmer needs another tool for both.
+- **Which grouping words could the rules do without?** Here a "group" is needed if Python needs parentheses there, even where no other reading would make sense, as in `await (await x)`. An expression in an f-string is grouped as it would be in a call, and `with a as *b`, which parses but can't compile, gets a group too. Each bracket gets its own end word, as in "end group end call", though the outer one could end both. The end of several blocks names only the outermost kind, once for each, though a mix of kinds could sometimes be shorter.
 
 ## Rules that must always hold
 1. At full detail, two expressions that are grouped differently never sound the same, whatever their names and strings are, and even when they're split into parts.
@@ -24,8 +27,8 @@
 - Parts are named from the inside out, by size. That counts operands and operators, and a part as one. A statement's outermost run of operators has room for 20, and each run inside it for 16. So `f(a+b+c) + g(a+b+c) + d`, which has 17, is split after `x =` and not by itself, and a statement of 16 or fewer is never split. At brief detail, sizes are taken after what's in brackets has been counted.
 - If a run is over its room, its operands of 5 or more are named until it fits, the largest first, and the earliest of equals. If it wouldn't fit even with all of those named, only those over 16 are.
 - A statement or a part that's still over 20 goes on in further phrases. Each has as many operators with their operands as fit in 20, and at least one.
-- A statement's parts are numbered from 1, and each is followed by those inside it.
-- All that's inside an f-string points to the whole f-string, since Python 3.11's positions there are unreliable.
+- A statement's parts are numbered from 1, and each is followed by those inside it. Each decorator numbers its own.
+- All that's inside an f-string points to the whole f-string, since Python 3.11's positions there are unreliable. So a call in one has its keyword arguments read last, wherever they're written.
 - Capitals are kept as written but not announced, so names or strings that differ only in them may sound alike. A run such as `xPlusY` or `αplusβ` is split into words, at capitals, digits and the edges of Latin letters, if one of them needs "word" before it, or if the whole run spells one of the reader's words, as `pLUS` does.
 - An apostrophe between two letters of a string is left in its word, as in "don't". Where a string's punctuation is said, it's named if it hides one of the reader's words, as in "star's" or "un'quote".
 - Below full detail, a name gets "word" only if it begins with a digit or one of the reader's words, as `_1st`, `end_if` and `endIf` do. So a name may sound like an expression, but not like a header, the end of a block or a summary.

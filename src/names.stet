@@ -51,8 +51,6 @@ fn Reserved.has(self, word: Str) -> Bool {
 }
 
 pub fn say_name(name: Str, detail: Detail) -> Text {
-  require not name.has(' ')
-
   claim if detail == :full { is_plain_text(result, :code) }
 
   if name.size > 4 and name.starts_with("__") and name.ends_with("__") {
@@ -68,7 +66,6 @@ pub fn say_name(name: Str, detail: Detail) -> Text {
 }
 
 fn say_plain_name(name: Str, detail: Detail) -> Text {
-  proved require not name.has(' ')
   claim if detail == :full { is_plain_text(result, :code) }
 
   chunks = name.split('_').list()

@@ -72,3 +72,68 @@ test "a brief reading counts what's in brackets" with scenarios {
     }
   })
 }
+
+// Has these lines read from the top, and checks each line that's printed.
+fn expect_reading(options: Str, code: [Str], printed: [Str]) {
+  expect run_command("- 1 {options}", input: code.join("\n") + "\n")
+    == CommandResult { stdout: printed.join("\n") + "\n" }
+}
+
+test "a name doesn't sound like an expression" with scenarios {
+  with_tool(
+    () => expect_reading(
+      "",
+      [
+        "number_of_items + 1",
+        "number(items + 1)",
+        "x_minus_one * 2",
+        "xMinusOne * 2",
+        "total_price * 2",
+      ],
+      [
+        "1:1-1:20\there, number word of items plus 1.",
+        "2:1-2:18\tnumber of items plus 1.",
+        "3:1-3:16\tx word minus one times 2.",
+        "4:1-4:14\tx word Minus One times 2.",
+        "5:1-5:16\ttotal price times 2.",
+      ],
+    )
+  )
+}
+
+test "a name doesn't sound like one with other underscores around it" with scenarios {
+  with_tool(
+    () => expect_reading(
+      "-w -d brief -r 9",
+      [
+        "self._items = items",
+        "self.items = _items",
+        "class_ = a__b",
+        "_1st = self.__x",
+        "_ = __init_subclass__",
+        "is_open = not_found",
+      ],
+      [
+        "here, self dot underscore items gets items.",
+        "self dot items gets underscore items.",
+        "word class underscore gets a underscore underscore b.",
+        "underscore 1st gets self dot underscore underscore x.",
+        "underscore gets dunder init subclass.",
+        "word is open gets word not found.",
+      ],
+    )
+  )
+}
+
+test "a summary says a name as a statement does" with scenarios {
+  with_tool(
+    () => expect_reading(
+      "-w -r 0",
+      ["x = 1", "def _read_or_write():", "    pass"],
+      [
+        "here, x gets 1.",
+        "2 statements left out, including function underscore read word or write.",
+      ],
+    )
+  )
+}

@@ -4,12 +4,19 @@ test "a name is said as it's written" {
   expect say_name("größe", :full) == "größe"
 }
 
-test "underscores are said at full detail, or if there's nothing else" {
+test "every underscore is said at full detail" {
   expect say_name("_user_id", :full) == "underscore user underscore id"
-  expect say_name("_user_id", :normal) == "user id"
   expect say_name("_", each(Detail.all)) == "underscore"
   expect say_name("__init__", each(Detail.all)) == "dunder init"
   expect say_name("____", :full) == "underscore underscore underscore underscore"
+}
+
+test "below full detail, only a single underscore between two other characters is silent" {
+  detail = each(Detail.brief, :normal)
+  expect say_name("_user_id", detail) == "underscore user id"
+  expect say_name("a_b__c_", detail) == "a b underscore underscore c underscore"
+  expect say_name("___a_b___", detail) == "dunder underscore a b underscore"
+  expect say_name("a_·_1", detail) == "a character 183 1"
 }
 
 test "a name can't pass for an operator or a grouping word" {
@@ -27,7 +34,7 @@ test "a name can't pass for an operator or a grouping word" {
 test "the reader's words are found where a name changes script" {
   expect say_name("αplusβ", :full) == "α word plus β"
   expect say_name("ユーザーin一覧", :full) == "ユーザー word in 一覧"
-  expect say_name("end甲", :normal) == "word end甲"
+  expect say_name("end甲", :normal) == "word end 甲"
   expect say_name("inès", each(Detail.all)) == "inès"
 }
 
@@ -35,20 +42,21 @@ test "punctuation or an invisible character in a name is said by its code" {
   expect say_name("a·plus·b", :full) == "a character 183 word plus character 183 b"
   expect say_name("pl\u{fe0f}us", :full) == "pl character 65039 us"
   expect say_name("\u{1160}", each(Detail.all)) == "character 4448"
-  expect say_name("end‿if", :normal) == "word end character 8255 if"
+  expect say_name("end‿if", :normal) == "word end character 8255 word if"
   expect say_name("हिंदी", each(Detail.all)) == "हिंदी"
 }
 
-test "below full detail, a name is marked only if it begins as the reader would" {
-  expect say_name("end_if", :normal) == "word end if"
-  expect say_name("endIf", each(Detail.brief, :normal)) == "word endIf"
-  expect say_name("forEach", :normal) == "word forEach"
-  expect say_name("_not_found", :normal) == "word not found"
-  expect say_name("size_in_bytes", :normal) == "size in bytes"
+test "below full detail, each of the reader's words in a name is marked too" {
+  detail = each(Detail.brief, :normal)
+  expect say_name("end_if", detail) == "word end word if"
+  expect say_name("endIf", detail) == "word end word If"
+  expect say_name("forEach", detail) == "word for Each"
+  expect say_name("_not_found", detail) == "underscore word not found"
+  expect say_name("size_in_bytes", detail) == "size word in bytes"
 }
 
 test "a name can't pass for a summary when its underscores are silent" {
-  expect say_name("_2_statements_left_out", :normal) == "word 2 statements left out"
+  expect say_name("_2_statements_left_out", :normal) == "underscore 2 statements left out"
 }
 
 test "a number has no sign or bare point in it" {

@@ -51,14 +51,11 @@ fn Reserved.has(self, word: Str) -> Bool {
 }
 
 pub fn say_name(name: Str, detail: Detail) -> Text {
-  claim if detail == :full { is_plain_text(result, :code) }
+  claim is_plain_text(result, :code)
 
   if name.size > 4 and name.starts_with("__") and name.ends_with("__") {
     inner = say_plain_name(name[2..name.size - 2], detail)
-    prove if detail == :full { is_plain_text("dunder".bytes + [' '] + inner, :code) } by {
-      spelling.plain_pair("dunder", inner, :code)
-    }
-
+    proof spelling.plain_pair("dunder", inner, :code)
     return "dunder {inner}"
   }
 
@@ -66,7 +63,7 @@ pub fn say_name(name: Str, detail: Detail) -> Text {
 }
 
 fn say_plain_name(name: Str, detail: Detail) -> Text {
-  claim if detail == :full { is_plain_text(result, :code) }
+  claim is_plain_text(result, :code)
 
   chunks = name.split('_').list()
   sounded = chunks.flat_map(chunk => sounded_runs(chunk))

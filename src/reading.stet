@@ -143,17 +143,18 @@ fn phrases_of_entry(entry: Entry, detail: Detail, is_here: Bool) -> List<Phrase>
   phrases
 }
 
-// At full detail, two statements whose phrases have the same words have the same operators and
-// grouping, whatever their names, numbers and strings are, and however they're split.
-pub proof fn never_the_same_phrases(a: Term, b: Term) {
-  claim if phrases_of(a, :full) returns said {
-    if phrases_of(b, :full) returns other {
+// At normal and full detail, two statements whose phrases have the same words have the same
+// operators and grouping, whatever their names, numbers and strings are, and however they're split.
+pub proof fn never_the_same_phrases(a: Term, b: Term, detail: Detail) {
+  require detail != :brief
+  claim if phrases_of(a, detail) returns said {
+    if phrases_of(b, detail) returns other {
       not has_same_words(said, other) or blank(shape_of(a)) == blank(shape_of(b))
     }
   }
 
-  if phrases_of(a, :full) returns said {
-    if phrases_of(b, :full) returns other {
+  if phrases_of(a, detail) returns said {
+    if phrases_of(b, detail) returns other {
       if has_same_words(said, other) { statements_match(a, said, b, other) }
     }
   }
@@ -164,7 +165,7 @@ spec fn has_same_words(a: [Phrase], b: [Phrase]) -> Bool {
 }
 
 fn phrases_of(term: Term, detail: Detail) -> List<Phrase> {
-  claim result.size > 0 and (detail != :full or says_whole(result, term))
+  claim result.size > 0 and (detail == :brief or says_whole(result, term))
 
   pieces = parts.split(if detail == :brief { gist.gist_of(term) } else { term })
   pieces.map(piece => Phrase {

@@ -4,11 +4,19 @@ import ./operators { Operator }
 
 // A name or a number, a number with a negative exponent, or a string.
 pub spec fn is_operand(words: [[u8]]) -> Bool {
-  words.size > 0 and (is_plain(words, :code) or has_exponent(words) or is_quoted(words))
+  words.size > 0 and (is_plain(words, :code) or has_exponent(words) or is_string(words))
 }
 
 pub spec fn has_exponent(words: [[u8]]) -> Bool {
   words.size == 3 and is_plain(words[..1], :code) and words[1] == "negative".bytes
+}
+
+// One that's cut has four words after it, as in "with 2 more words".
+pub spec fn is_string(words: [[u8]]) -> Bool {
+  is_quoted(words)
+    or (words.size > 4
+      and is_quoted(words[..words.size - 4])
+      and words[words.size - 4] == "with".bytes)
 }
 
 pub spec fn is_quoted(words: [[u8]]) -> Bool {
@@ -81,19 +89,38 @@ pub proof fn is_in_table(operator: Operator) {
 }
 
 // An operand never goes on past the end of another with one of the reader's words, but for the
-// sign of an exponent.
+// sign of an exponent and the count after a string that's cut.
 pub proof fn operand_goes_on(short: [[u8]], long: [[u8]]) {
   require is_operand(short), is_operand(long), short.is_prefix_of(long), short.size < long.size
-  claim not is_the_readers(long[short.size], :code) or long[short.size] == "negative".bytes
+  claim not is_the_readers(long[short.size], :code)
+    or long[short.size] == "negative".bytes
+    or long[short.size] == "with".bytes
 
   prove first_word(:negative) == "negative".bytes
   prove every operator: Operator { first_word(operator) != "word".bytes }
 
-  if is_quoted(short) and is_quoted(long) {
-    spec start = if short[0] == "byte".bytes { 2 } else { 1 }
-    plain_words_go_on(short[start..short.size - 1], long[start..long.size - 1], :string)
+  if is_string(short) and is_string(long) {
+    string_ends_once(
+      if is_quoted(short) { short } else { short[..short.size - 4] },
+      if is_quoted(long) { long } else { long[..long.size - 4] },
+      long,
+    )
   } else if is_plain(short, :code) and is_plain(long, :code) {
     plain_words_go_on(short, long, :code)
+  }
+}
+
+proof fn string_ends_once(a: [[u8]], b: [[u8]], words: [[u8]]) {
+  require is_quoted(a), is_quoted(b), a.is_prefix_of(words), b.is_prefix_of(words)
+  claim a.size == b.size
+
+  spec start = if words[0] == "byte".bytes { 2 } else { 1 }
+  if a.size < b.size {
+    plain_words_go_on(a[start..a.size - 1], b[start..b.size - 1], :string)
+  }
+
+  if b.size < a.size {
+    plain_words_go_on(b[start..b.size - 1], a[start..a.size - 1], :string)
   }
 }
 

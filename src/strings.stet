@@ -2,7 +2,7 @@
 // system to drop.
 import ./detail { Detail }
 import ./names
-import ./spelling { is_plain_text, is_quoted }
+import ./spelling { is_plain_text, is_quoted, is_string }
 
 // Below full detail, a string of more words than this is taken as prose, and isn't spelled out.
 const most_spelled_words = 3
@@ -61,22 +61,20 @@ type Word = Text where not it.has(' ')
 type Piece = word(Word) | symbol(code: u32, count: Size)
 
 pub fn say_string(codes: [u32], detail: Detail) -> Text {
-  claim if detail == :full { is_quoted(result.parts(' ')) }
+  claim is_string(result.parts(' '))
 
   say_pieces(pieces_of(codes, is_bytes: false), detail)
 }
 
 pub fn say_bytes(codes: [u32], detail: Detail) -> Text {
-  claim if detail == :full { is_quoted(result.parts(' ')) }
+  claim is_string(result.parts(' '))
 
   spoken = say_pieces(pieces_of(codes, is_bytes: true), detail)
   "byte {spoken}"
 }
 
 fn say_pieces(pieces: [Piece], detail: Detail) -> Text {
-  claim if detail == :full {
-    is_quoted(result.parts(' ')) and result.parts(' ')[0] == "quote".bytes
-  }
+  claim is_string(result.parts(' ')) and result.parts(' ')[0] == "quote".bytes
 
   words = pieces.filter_map(piece => if piece is :word(word) {
     names.marked(word, in_string)
@@ -88,7 +86,22 @@ fn say_pieces(pieces: [Piece], detail: Detail) -> Text {
 
   most = if detail == :brief { 4 } else { 12 }
   if words.size <= most { return quoted(words) }
-  "{quoted(words[..most])} with {names.say_count(words.size - most, "more word", "more words")}"
+  with_more_words(quoted(words[..most]), words.size - most)
+}
+
+fn with_more_words(kept: Str, count: Size) -> Text {
+  proved require is_quoted(kept.parts(' '))
+  claim is_string(result.parts(' ')) and result.parts(' ')[0] == kept.parts(' ')[0]
+
+  rest = names.say_count(count, "more word", "more words")
+  proof parts_join(kept, ' ', "with".bytes + [' '] + rest)
+  proof parts_join("with", ' ', rest)
+  prove rest.parts(' ').size == 3 by {
+    parts_one(signed_decimal(count), ' ')
+    parts_join(signed_decimal(count), ' ', if count == 1 { "more word" } else { "more words" })
+  }
+
+  "{kept} with {rest}"
 }
 
 fn quoted(words: [Text]) -> Text {

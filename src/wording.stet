@@ -12,7 +12,7 @@ import ./strings
 import ./terms { Atom, Term }
 
 pub fn words_of_piece(piece: Piece, detail: Detail) -> Text {
-  claim if detail == :full { says_piece(result.parts(' '), piece) }
+  claim says_piece(result.parts(' '), piece)
 
   words = words_of(piece.term, detail)
   proof label_comes_first(piece.label, words)
@@ -24,7 +24,7 @@ pub fn words_of_piece(piece: Piece, detail: Detail) -> Text {
 }
 
 pub fn words_of(term: Term, detail: Detail) -> Text {
-  claim if detail == :full { says(result.parts(' '), term) }
+  claim says(result.parts(' '), term)
 
   texts = texts_of(grouping.tokens_of(term), detail)
   proof joined_words(texts)
@@ -34,7 +34,7 @@ pub fn words_of(term: Term, detail: Detail) -> Text {
 fn texts_of(tokens: [Token], detail: Detail) -> List<Text> {
   require tokens.size > 0 and every at in 1..tokens.size { may_follow(tokens[at - 1], tokens[at]) }
 
-  claim result.size == tokens.size and (detail != :full or are_said_as(tokens, result))
+  claim result.size == tokens.size and are_said_as(tokens, result)
 
   tokens.map(token => say_token(token, detail))
 }
@@ -43,7 +43,7 @@ fn texts_of(tokens: [Token], detail: Detail) -> List<Text> {
 // after every operand, and an operand between each of these pairs of operators.
 fn may_follow(token: Token, next: Token) -> Bool {
   match (token, next) {
-    (:atom(_), :atom(_) | :operator(:negative)) => false
+    (:atom(_), :atom(_) | :operator(:negative | :with_block)) => false
     (:operator(operator), :operator(:equals)) => not (10 <= operator.level <= 16)
     (:operator(:same), :operator(:negation | :not_member)) => false
     (:operator(:negation), :operator(:member)) => false
@@ -55,7 +55,7 @@ fn may_follow(token: Token, next: Token) -> Bool {
 fn say_token(token: Token, detail: Detail) -> Text {
   require if token is :end_of(operator) { operator.is_bracket() }
 
-  claim if detail == :full { is_said_as(token, result.parts(' ')) }
+  claim is_said_as(token, result.parts(' '))
 
   match token {
     :atom(atom) => say_atom(atom, detail)
@@ -67,7 +67,7 @@ fn say_token(token: Token, detail: Detail) -> Text {
 }
 
 fn say_atom(atom: Atom, detail: Detail) -> Text {
-  claim if detail == :full { is_said_as(:atom(atom), result.parts(' ')) }
+  claim is_said_as(:atom(atom), result.parts(' '))
 
   match atom {
     :name(name) => names.say_name(name, detail)

@@ -3,6 +3,7 @@
 It knows nothing of how tightly Python's operators bind. It swaps words for symbols, writes
 parentheses where it hears a group, and leaves the rest to Python's parser. It ignores capitals in
 the reader's words, and hears xPlusY or αplusβ as three words, as someone listening would.
+`hear` also takes the counts that a shorter reading has.
 """
 import re
 import unicodedata
@@ -103,6 +104,14 @@ class Words:
         self.next()
         return chr(int(self.next()))
 
+    def count(self, pattern):
+        """Takes the words that match this pattern if they come next, and returns their number."""
+        size = len(pattern.split())
+        if not (found := re.fullmatch(pattern, " ".join(self.left[: -size - 1 : -1]))):
+            return 0
+        del self.left[-size:]
+        return int(found[1])
+
     def number(self):
         digits = self.next()
         is_cut = re.fullmatch(r"[\d.]+[eE]", digits) and self.next() == "negative"
@@ -116,7 +125,8 @@ def hear(text):
         items = open_brackets[-1][1]
         in_name = bool(items) and items[-1][0] == "name"
         if words.left[-1][0].isdigit() and not in_name:
-            items.append(("number", words.number()))
+            count = words.count(r"(\d+) items")
+            items.append(("items", count) if count else ("number", words.number()))
             continue
         character = words.character()
         word = None if character else words.known(VOCABULARY | {"word", "underscore", "dunder"})
@@ -127,10 +137,10 @@ def hear(text):
             assert words.next() == open_brackets.pop()[0], text
         elif word == "part":
             items.append(("part", int(words.next())))
-        elif word == "quote":
-            items.append(("string", ascii(words.string())))
-        elif word == "byte quote":
-            items.append(("string", repr(words.string().encode("latin-1"))))
+        elif word in ("quote", "byte quote"):
+            string = ascii(words.string() if word == "quote" else words.string().encode("latin-1"))
+            more = words.count(r"with (\d+) more words?")
+            items.append(("cut", (string, more)) if more else ("string", string))
         elif word in SYMBOLS:
             items.append(("operator", word))
         else:

@@ -7,6 +7,7 @@ import unicodedata
 from bisect import bisect_left
 
 import listener
+import shortened
 import speaker
 import trees
 
@@ -111,6 +112,8 @@ def check(source, heard, detail):
             if any(unicodedata.category(char) == "Cn" for _, _, words in in_full for char in words):
                 continue  # The program knows a letter that's newer than Python's Unicode tables.
             tree = with_written_strings(trees.whole_tree(in_full), written)
+            if detail != "full":
+                shortened.check(sentence, tree, detail)
             pieces = trees.pieces_of(speaker.gist_of(tree) if detail == "brief" else tree)
             phrases = [phrase for _, phrase, _ in sentence]
             expected = [speaker.say_piece(piece, detail) for piece in pieces]

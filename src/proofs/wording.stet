@@ -23,7 +23,7 @@ spec fn says(words: [[u8]], term: Term) -> Bool {
   }
 }
 
-// Whether these words are a way of saying this token at full detail.
+// Whether these words are a way of saying this token.
 spec fn is_said_as(token: Token, words: [[u8]]) -> Bool {
   match token {
     :atom(:part(number)) => words == ["part".bytes, signed_decimal(number)]
@@ -58,7 +58,7 @@ proof fn joined_words(texts: [Text]) {
 spec fn may_begin_next(token: Token, word: [u8]) -> Bool {
   match token {
     :atom(:part(_)) => true
-    :atom(_) => is_the_readers(word, :code) and word != "negative".bytes
+    :atom(_) => is_the_readers(word, :code) and word != "negative".bytes and word != "with".bytes
     :operator(operator) => not runs_on(operator, word)
     else => true
   }
@@ -104,6 +104,7 @@ proof fn operator_begins(operator: Operator) {
   claim operator.words.parts(' ').size > 0
   claim not is_connective(first_word(operator)) and first_word(operator) != "word".bytes
   claim if first_word(operator) == "negative".bytes { operator == :negative }
+  claim if first_word(operator) == "with".bytes { operator == :with_block }
   claim if first_word(operator) == "equals".bytes { operator == :equals }
   claim if first_word(operator) == "not".bytes { operator is :negation | :not_member }
   claim if first_word(operator) == "in".bytes { operator == :member }

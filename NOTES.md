@@ -10,13 +10,14 @@
 - **Which grouping words could the rules do without?** Here a "group" is needed if Python needs parentheses there, even where no other reading would make sense, as in `await (await x)`. An expression in an f-string is grouped as it would be in a call, and `with a as *b`, which parses but can't compile, gets a group too. Each bracket gets its own end word, as in "end group end call", though the outer one could end both. The end of several blocks names only the outermost kind, once for each, though a mix of kinds could sometimes be shorter.
 
 ## Rules that must always hold
-1. At full detail, two expressions that are grouped differently never sound the same, whatever their names and strings are, and even when they're split into parts.
+1. At normal and full detail, two expressions that are grouped differently never sound the same, whatever their names and strings are, and even when they're split into parts.
 2. I never hear a grouping word that the rules could do without.
 3. Each phrase points to the source that it describes.
 4. When a reading leaves statements out, it tells me exactly how many. No statement goes missing, and none is counted twice.
 5. I always hear the statement at my position, and the header of each block that it's in.
 6. I can always tell which block a statement is in.
 7. Reading a file never runs it or changes it.
+8. At any detail, no part of a name is worded as an operator, a grouping word or the end of a block.
 
 ## Other rules
 - Comments aren't read, since Python's tree doesn't have them. A docstring is a statement like any other.
@@ -31,7 +32,7 @@
 - All that's inside an f-string points to the whole f-string, since Python 3.11's positions there are unreliable. So a call in one has its keyword arguments read last, wherever they're written.
 - Capitals are kept as written but not announced, so names or strings that differ only in them may sound alike. A run such as `xPlusY` or `αplusβ` is split into words, at capitals, digits and the edges of Latin letters, if one of them needs "word" before it, or if the whole run spells one of the reader's words, as `pLUS` does.
 - An apostrophe between two letters of a string is left in its word, as in "don't". Where a string's punctuation is said, it's named if it hides one of the reader's words, as in "star's" or "un'quote".
-- Below full detail, a name gets "word" only if it begins with a digit or one of the reader's words, as `_1st`, `end_if` and `endIf` do. So a name may sound like an expression, but not like a header, the end of a block or a summary.
+- Below full detail, a name is said as at full detail, in a summary too, except that a single underscore between two other characters is silent.
 - Below full detail, a string of more than three words loses its punctuation. It's cut after 12 words, or 4 at brief detail, and the reading says how many more it has.
 - A character in a string or a name is said by its decimal code, as in "character 27", if it has no name here and isn't a visible letter, a digit or a mark on a letter.
 - A file with no statements is read as "no statements".

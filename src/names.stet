@@ -66,16 +66,13 @@ fn say_plain_name(name: Str, detail: Detail) -> Text {
   claim is_plain_text(result, :code)
 
   chunks = name.split('_').list()
-  sounded = chunks.flat_map(chunk => sounded_runs(chunk))
-  if detail != :full and not sounded.is_empty() {
-    spoken = sounded.join(" ")
-    needs_mark = in_code.has(heard_pieces(sounded[0])[0]) or sounded[0][0].is_digit()
-    return if needs_mark { "word {spoken}" } else { spoken }
-  }
-
   var words = List<Text>()
   for at, chunk in chunks {
-    if at > 0 { words.push("underscore") }
+    // Below full detail, a single underscore between two other characters is silent.
+    if at > 0 and (detail == :full or chunks[at - 1].is_empty() or chunk.is_empty()) {
+      words.push("underscore")
+    }
+
     for run in sounded_runs(chunk) { words.push(marked(run, in_code)) }
   }
 

@@ -40,13 +40,9 @@ def say_name(name, detail):
     dunder = re.fullmatch("__(.+)__", name)
     name = dunder[1] if dunder else name
     spelled_out = (char if is_said or char == "_" else f" character {ord(char)} " for char, is_said in zip(name, sounded_in(name)))
-    chunks = re.findall("_|[^_ ]+", "".join(spelled_out))
-    if detail == "full" or set(chunks) == {"_"}:
-        words = ["underscore" if chunk == "_" else marked(chunk, READERS_WORDS) for chunk in chunks]
-    else:
-        words = [chunk for chunk in chunks if chunk != "_"]
-        first = listener.as_heard(words[0]).split(" ")[0]
-        words[:0] = ["word"] * (first.lower() in READERS_WORDS or first[0] in "0123456789")
+    text = "".join(spelled_out)
+    chunks = re.findall("_|[^_ ]+", text if detail == "full" else re.sub("(?<=[^_])_(?=[^_])", " ", text))
+    words = ["underscore" if chunk == "_" else marked(chunk, READERS_WORDS) for chunk in chunks]
     return " ".join(["dunder"] * bool(dunder) + words)
 
 

@@ -137,3 +137,63 @@ test "a summary says a name as a statement does" with scenarios {
     )
   )
 }
+
+test "a long string keeps the symbols that aren't prose" with scenarios {
+  with_tool(
+    () => expect_reading(
+      "-w",
+      [
+        `m = "from -1.5 to 2"`,
+        `q = "WHERE a <= 5 AND b != 3"`,
+        `p = r"^[a-z]+\d{2,4}$"`,
+        `b = b"GET /a/b HTTP"`,
+        `f"{x} is out of -5 or 3.5"`,
+      ],
+      [
+        "here, m gets quote from dash 1 dot 5 to 2 unquote.",
+        "q gets quote WHERE a left angle equals 5 AND b bang equals 3 unquote.",
+        "p gets quote caret left bracket a dash z right bracket plus backslash d"
+          + " left brace 2 comma 4 right brace dollar unquote.",
+        "b gets byte quote GET slash a slash b HTTP unquote.",
+        "formatted inserting x then quote is out of dash 5 or 3 dot 5 unquote.",
+      ],
+    )
+  )
+}
+
+test "a long string loses its white space and the punctuation of prose" with scenarios {
+  with_tool(
+    () => expect_reading(
+      "-w",
+      [
+        `"Can't open the file, sorry.\n  Try again?"`,
+        `"Hello, world!"`,
+        `"Loading the big file..."`,
+        `"see x (or y), then ?"`,
+        `"a|b|c|d?"`,
+      ],
+      [
+        "here, quote Can't open the file sorry Try again unquote.",
+        "quote Hello comma space world bang unquote.",
+        "quote Loading the big file dot repeated 3 unquote.",
+        "quote see x left paren or y right paren comma then question mark unquote.",
+        "quote a pipe b pipe c pipe d question mark unquote.",
+      ],
+    )
+  )
+}
+
+test "a string is cut by its words, and its symbols don't count" with scenarios {
+  with_tool(
+    () => expect_reading(
+      "-w -d brief -r 9",
+      [`u = "https://example.com/api/v1"`, `d = "%Y-%m-%d %H:%M:%S"`, `v = "(1.2.3.4)"`],
+      [
+        "here, u gets quote https colon slash repeated 2 example dot com slash api unquote"
+          + " with 1 more word.",
+        "d gets quote percent Y dash percent m dash percent d percent H unquote with 2 more words.",
+        "v gets quote left paren 1 dot 2 dot 3 dot 4 right paren unquote.",
+      ],
+    )
+  )
+}

@@ -38,6 +38,29 @@ test "below full detail, prose loses its punctuation and says how much of it is 
   expect said("a ".repeat(15), :normal) == "quote {"a ".repeat(12)}unquote with 3 more words"
 }
 
+test "below full detail, a mark is silent only if it's all that follows one word" {
+  detail = each(Detail.brief, :normal)
+  expect said("a{each(".", ",", ";", ":", "!", "?")} b c d.", detail) == "quote a b c d unquote"
+  expect said("a.. b?! ,c d-", detail)
+    == "quote a dot repeated 2 b question mark bang comma c d dash unquote"
+  expect said("a.b. c , d", detail) == "quote a dot b dot c comma d unquote"
+}
+
+test "below full detail, only four kinds of white space are silent" {
+  expect said(" a\t\tb\r\nc  d\n", :normal) == "quote a b c d unquote"
+  expect said("a\u{c}b\u{a0}c d", :normal) == "quote a character 12 b character 160 c d unquote"
+}
+
+test "a string that's cut stops at a word, and any other is said to its end" {
+  expect said("a b c d) e", :brief) == "quote a b c d unquote with 1 more word"
+  expect said("a b c d) -", :brief) == "quote a b c d right paren dash unquote"
+}
+
+test "an apostrophe can't hide the end of a long string" {
+  expect said("a b c un'quote.", each(Detail.brief, :normal))
+    == "quote a b c un apostrophe quote unquote"
+}
+
 test "whatever a string holds, it's ended just once" (text: Text, detail: Detail) {
   spoken = said("{text} unquote {text}", detail)
   var endings = 0, is_marked = false

@@ -74,6 +74,15 @@ def random_expression(rng, depth):
     return filled(form, [random_expression(rng, depth - 1) for _ in range(form.count("$"))])
 
 
+def random_strings(rng):
+    """Yields one text as a string, as bytes and in an f-string. It may be long enough to be cut."""
+    symbols = [*listener.CHARACTERS.values(), "\f", "\xa0", "..", "\r\n"]
+    kinds = [[*WORDS, "5", "aB", "don't", "star's", "un'quote", "é"], symbols, ".,;:!?", " "]
+    text = "".join(rng.choice(kind) for kind in rng.choices(kinds, [3, 1, 1, 2], k=rng.randint(1, 60)))
+    yield from [repr(text), repr(text.encode("latin-1"))]
+    yield "f" + repr("{x}".join([text.replace("{", "{{").replace("}", "}}")] * 2)) + " + x"
+
+
 def check(lines):
     checks.check_whole_readings(checks.Source("\n".join(lines).encode()))
 
@@ -82,5 +91,6 @@ if __name__ == "__main__":
     rng = random.Random(1)
     lines = [*(random_expression(rng, rng.randint(1, 6)) for _ in range(1500)), *every_pair(), *every_statement()]
     lines += every_f_string()
+    lines += (line for _ in range(500) for line in random_strings(rng))
     with multiprocessing.Pool() as pool:
         pool.map(check, [lines[at::8] for at in range(8)], chunksize=1)

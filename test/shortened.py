@@ -1,6 +1,8 @@
 """Checks that a brief or normal reading says less than the full one, but nothing different. It goes
 by what the listener hears, and shares nothing with the plain version in speaker.py."""
+import ast
 import re
+import unicodedata
 
 import listener
 import trees
@@ -8,6 +10,28 @@ import trees
 
 def is_same_name(heard, written):
     return listener.written_name(heard) == re.sub("(?<=[^_])_(?=[^_])", "", listener.written_name(written))
+
+
+def pieces_of(value):
+    return re.findall("[^ \t\n\r]+", value.decode("latin-1") if isinstance(value, bytes) else value)
+
+
+def ends_as_prose(piece):
+    is_word = all(char == "'" or unicodedata.category(char)[0] in "LMN" for char in piece[:-1])
+    return len(piece) > 1 and is_word and piece[-1] in ".,;:!?"
+
+
+def is_same_string(heard, written, is_cut):
+    """Each character has to be heard, in order, but for white space and the punctuation of prose."""
+    if type(heard) is not type(written):
+        return False
+    said, places = "".join(pieces_of(heard)), {0}  # how far into `said` the pieces so far may reach
+    for piece in pieces_of(written):
+        if is_cut and any(piece.startswith(said[at:]) for at in places):
+            return True
+        ways = [piece, piece[:-1]] if ends_as_prose(piece) else [piece]
+        places = {at + len(way) for at in places for way in ways if said.startswith(way, at)}
+    return not is_cut and len(said) in places
 
 
 def item_count(tree):
@@ -29,8 +53,10 @@ def stands_for(heard, written, detail, is_in_bracket=False):
             return detail == "brief" and is_in_bracket
         case ("name", said), ("name", meant):
             return is_same_name(said, meant)
-        case ("string" | "cut", _), ("string", _):
-            return True
+        case ("string", said), ("string", meant):
+            return is_same_string(ast.literal_eval(said), meant, is_cut=False)
+        case ("cut", (said, _)), ("string", meant):
+            return is_same_string(ast.literal_eval(said), meant, is_cut=True)
     return heard == written
 
 

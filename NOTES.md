@@ -18,6 +18,7 @@
 6. I can always tell which block a statement is in.
 7. Reading a file never runs it or changes it.
 8. At any detail, no part of a name is worded as an operator, a grouping word or the end of a block.
+9. Up to where a string is cut, I hear every character of it, apart from white space and the punctuation of prose.
 
 ## Other rules
 - Comments aren't read, since Python's tree doesn't have them. A docstring is a statement like any other.
@@ -31,8 +32,9 @@
 - A statement's parts are numbered from 1, and each is followed by those inside it. Each decorator numbers its own.
 - All that's inside an f-string points to the whole f-string, since Python 3.11's positions there are unreliable. So a call in one has its keyword arguments read last, wherever they're written.
 - Capitals are kept as written but not announced, so names or strings that differ only in them may sound alike. A run such as `xPlusY` or `αplusβ` is split into words, at capitals, digits and the edges of Latin letters, if one of them needs "word" before it, or if the whole run spells one of the reader's words, as `pLUS` does.
-- An apostrophe between two letters of a string is left in its word, as in "don't". Where a string's punctuation is said, it's named if it hides one of the reader's words, as in "star's" or "un'quote".
+- An apostrophe between two letters of a string is left in its word, as in "don't". It's named if it hides one of the reader's words, as in "star's" or "un'quote".
 - Below full detail, a name is said as at full detail, in a summary too, except that a single underscore between two other characters is silent.
-- Below full detail, a string of more than three words loses its punctuation. It's cut after 12 words, or 4 at brief detail, and the reading says how many more it has.
+- Below full detail, a string of more than three words is split at spaces, tabs, newlines and carriage returns, which are silent. A piece that's one word and then one of `. , ; : ! ?` is said without that mark, and any other as at full detail. The same goes for bytes, and for each stretch of text in an f-string.
+- Such a string is cut right after its 12th word, or its 4th at brief detail, if it has more, and the reading says how many more. A word is a run of letters and digits, so symbols don't count.
 - A character in a string or a name is said by its decimal code, as in "character 27", if it has no name here and isn't a visible letter, a digit or a mark on a letter.
 - A file with no statements is read as "no statements".

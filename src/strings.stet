@@ -4,7 +4,7 @@ import ./detail { Detail }
 import ./names
 import ./spelling { is_plain_text, is_quoted, is_string }
 
-// Below full detail, a string of more words than this is taken as prose, and isn't spelled out.
+// Below full detail, a string of more words than this is taken as prose, and may be cut.
 const most_spelled_words = 3
 
 const symbols: Map<Char, Text> = Map.of_pairs([
@@ -76,17 +76,23 @@ pub fn say_bytes(codes: [u32], detail: Detail) -> Text {
 fn say_pieces(pieces: [Piece], detail: Detail) -> Text {
   claim is_string(result.parts(' ')) and result.parts(' ')[0] == "quote".bytes
 
-  words = pieces.filter_map(piece => if piece is :word(word) {
-    names.marked(word, in_string)
-  } else {
-    none
-  })
-
-  if detail == :full or words.size <= most_spelled_words { return quoted(spelled(pieces)) }
+  count = pieces.count(piece => piece is :word(_))
+  if detail == :full or count <= most_spelled_words { return quoted(spelled(pieces)) }
 
   most = if detail == :brief { 4 } else { 12 }
-  if words.size <= most { return quoted(words) }
-  with_more_words(quoted(words[..most]), words.size - most)
+  if count <= most { return quoted(spelled_as_prose(pieces)) }
+  with_more_words(quoted(spelled_as_prose(through_word(pieces, most))), count - most)
+}
+
+// The pieces as far as the word with this number, counted from 1.
+fn through_word(pieces: [Piece], number: Int) -> [Piece] {
+  var count = 0
+  for at, piece in pieces {
+    if piece is :word(_) { count += 1 }
+    if count == number { return pieces[..at + 1] }
+  }
+
+  panic("a string is cut only at a word that it has")
 }
 
 fn with_more_words(kept: Str, count: Size) -> Text {
@@ -119,6 +125,23 @@ fn quoted(words: [Text]) -> Text {
 
   proof parts_join("quote", ' ', inside.bytes + [' '] + "unquote")
   "quote {inside} unquote"
+}
+
+// Leaves out white space, and a mark that's all that follows one word, as in "sorry, try again."
+fn spelled_as_prose(pieces: [Piece]) -> List<Text> {
+  claim every word in result { is_plain_text(word, :string) }
+
+  var words = List<Text>()
+  for run in pieces.split_where(piece => is_one_of(piece, " \t\n\r")) {
+    is_prose = run is [:word(_), :symbol(_, 1)] and is_one_of(run[1], ".,;:!?")
+    words.append(spelled(if is_prose { run[..1] } else { run }))
+  }
+
+  words
+}
+
+fn is_one_of(piece: Piece, characters: Str) -> Bool {
+  piece is :symbol(code, _) and characters.bytes.any(each => u32(each) == code)
 }
 
 fn spelled(pieces: [Piece]) -> List<Text> {

@@ -70,14 +70,25 @@ def spelled(runs):
             yield SYMBOL_NAMES.get(text[0], f"character {ord(text[0])}") + f" repeated {len(text)}" * (len(text) > 1)
 
 
+def spelled_as_prose(runs):
+    for is_space, piece in itertools.groupby(runs, lambda run: run[1][0] in " \t\n\r"):
+        match list(piece):
+            case [(True, word), (False, "." | "," | ";" | ":" | "!" | "?")]:
+                yield from spelled([(True, word)])
+            case other if not is_space:
+                yield from spelled(other)
+
+
 def say_string(value, detail):
     runs = runs_of(value)
-    words = [marked(text, STRING_WORDS) for is_word, text in runs if is_word]
+    word_ends = [at + 1 for at, (is_word, _) in enumerate(runs) if is_word]
     opening, most = "byte " * isinstance(value, bytes) + "quote", 4 if detail == "brief" else 12
-    if detail == "full" or len(words) <= 3:
+    if detail == "full" or len(word_ends) <= 3:
         return " ".join([opening, *spelled(runs), "unquote"])
-    more = [f"with {counted(len(words) - most, 'more word', 'more words')}"] * (len(words) > most)
-    return " ".join([opening, *words[:most], "unquote", *more])
+    if len(word_ends) <= most:
+        return " ".join([opening, *spelled_as_prose(runs), "unquote"])
+    more = counted(len(word_ends) - most, "more word", "more words")
+    return " ".join([opening, *spelled_as_prose(runs[: word_ends[most - 1]]), "unquote with", more])
 
 
 def gist_of(tree):

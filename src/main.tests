@@ -197,3 +197,56 @@ test "a string is cut by its words, and its symbols don't count" with scenarios 
     )
   )
 }
+
+test "a brief reading counts more than five items that have no bracket" with scenarios {
+  with_tool(
+    () => expect_reading(
+      "-d brief -r 9",
+      [
+        "x = (1, 2, 3, 4, 5, 6)",
+        "y = 1, 2, 3, 4, 5",
+        "from os import a, b, c, d, e, f, g",
+        "def f(a, b, c, d, e=2, *g):",
+        "    return a, b, c, d, [e, g], 2",
+        "z = [1, 2, 3]",
+      ],
+      [
+        "1:1-1:23\there, x gets 6 items.",
+        "2:1-2:18\ty gets 1 comma 2 comma 3 comma 4 comma 5.",
+        "3:1-3:35\tfrom os import 7 items.",
+        "4:1-4:28\tfunction f taking 6 items.",
+        "5:5-5:33\treturn 6 items.",
+        "4:1-5:33\tend function.",
+        "6:1-6:14\tz gets list 3 items.",
+      ],
+    )
+  )
+}
+
+test "an item is whatever the commas separate" with scenarios {
+  with_tool(() => {
+    for (code, words) in [
+      ("a, b, c, d, e, f", "6 items"),
+      ("a, b, c, d, e,", "a comma b comma c comma d comma e"),
+      ("def f(a, b, /, c, *, d): 0", "function f taking 6 items"),
+      ("(yield a, b, c, d, e, f) + 1", "group yield 6 items end group plus 1"),
+      ("a = b = c = d = e = f", "a gets b gets c gets d gets e gets f"),
+    ] {
+      expect run_command("- 1 -w -d brief", input: code).stdout.starts_with("here, {words}.\n")
+    }
+  })
+}
+
+test "full detail says every underscore, symbol and item" with scenarios {
+  with_tool(
+    () => expect_reading(
+      "-w -d full",
+      [`_a_or_b = "from -1.5 to 2, say."`, "x = (1, 2, 3, 4, 5, 6)"],
+      [
+        "here, underscore a underscore word or underscore b gets"
+          + " quote from space dash 1 dot 5 to 2 comma space say dot unquote.",
+        "x gets 1 comma 2 comma 3 comma 4 comma 5 comma 6.",
+      ],
+    )
+  )
+}

@@ -55,6 +55,17 @@ def every_f_string():
         yield around.replace("$", f'f"{{[{inner}, {", ".join([filled(form, "wxyz")] * 8)}]}}"')
 
 
+def every_run():
+    """Runs of items of each length, in each place where Python has commas."""
+    places = """$; $ = $; x += $; x: y = $; return $; yield $; (yield $) + 1; x, (yield $); del $; global $;
+        nonlocal $; import $; from x import ($); for $ in $: 0; with $: 0; with ($,): 0; with x as ($): 0;
+        class C($): 0; class C($, k=1): 0; def f($) -> x: 0; async def f($, /, *, x=($)): 0; lambda $: x;
+        f($); x[$]; [$]; {$}; ($) + x; [x for $ in y]; f"{$}"; assert ($), x; try: 0\nexcept ($): 0;
+        match $:\n case $: 0"""
+    for place, size in itertools.product(places.split(";"), [*range(1, 8), 30]):
+        yield place.strip().replace("$", ", ".join(f"a{at}" for at in range(size)))
+
+
 def misleading_atom(rng):
     words = rng.choices(WORDS, k=rng.randint(1, 3))
     name = rng.choice(["_".join(words), "".join(map(str.title, words)), f"__{words[0]}__", f"{words[0]}1"])
@@ -90,7 +101,7 @@ def check(lines):
 if __name__ == "__main__":
     rng = random.Random(1)
     lines = [*(random_expression(rng, rng.randint(1, 6)) for _ in range(1500)), *every_pair(), *every_statement()]
-    lines += every_f_string()
+    lines += [*every_f_string(), *every_run()]
     lines += (line for _ in range(500) for line in random_strings(rng))
     with multiprocessing.Pool() as pool:
         pool.map(check, [lines[at::8] for at in range(8)], chunksize=1)

@@ -39,6 +39,10 @@ def item_count(tree):
     return len(tree.links) + 1 if is_items else 1
 
 
+def most_items_in(tree):
+    return max(item_count(tree), *map(most_items_in, trees.operands_of(tree))) if isinstance(tree, trees.Run) else 1
+
+
 def stands_for(heard, written, detail, is_in_bracket=False):
     match heard, written:
         case trees.Run(), trees.Run():
@@ -62,5 +66,6 @@ def stands_for(heard, written, detail, is_in_bracket=False):
 
 def check(sentence, written, detail):
     """`written` is the tree that the full reading gives, with each string as it's written."""
-    said = [words for _, _, words in sentence]
-    assert stands_for(trees.whole_tree(sentence), written, detail), f"{said} misleads at {detail} detail about {written}"
+    said, heard = [words for _, _, words in sentence], trees.whole_tree(sentence)
+    assert stands_for(heard, written, detail), f"{said} misleads at {detail} detail about {written}"
+    assert detail != "brief" or most_items_in(heard) <= 5, f"{said} isn't brief"

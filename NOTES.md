@@ -26,7 +26,7 @@
 - The cursor chooses a statement or a header, and not a piece of one. Between statements it chooses the next, in a comment beside one it chooses that one, and after them all it chooses the last. A position that's more than one column past the end of its line is refused.
 - Reach is counted from the first and last lines of the cursor's statement. A statement that has a line within reach is read whole.
 - A summary stays inside one block. Above brief detail it names up to three of the outermost blocks that it stands for, and counts the rest. One that stands for later branches of a statement says how many they are.
-- Parts are named from the inside out, by size. That counts operands and operators, and a part as one. A statement's outermost run of operators has room for 20, and each run inside it for 16. So `f(a+b+c) + g(a+b+c) + d`, which has 17, is split after `x =` and not by itself, and a statement of 16 or fewer is never split. At brief detail, sizes are taken after what's in brackets has been counted.
+- Parts are named from the inside out, by size. That counts operands and operators, and a part as one. A statement's outermost run of operators has room for 20, and each run inside it for 16. So `f(a+b+c) + g(a+b+c) + d`, which has 17, is split after `x =` and not by itself, and a statement of 16 or fewer is never split. At brief detail, sizes are taken after what's in brackets, and each long run of items, has been counted.
 - If a run is over its room, its operands of 5 or more are named until it fits, the largest first, and the earliest of equals. If it wouldn't fit even with all of those named, only those over 16 are.
 - A statement or a part that's still over 20 goes on in further phrases. Each has as many operators with their operands as fit in 20, and at least one.
 - A statement's parts are numbered from 1, and each is followed by those inside it. Each decorator numbers its own.
@@ -36,5 +36,6 @@
 - Below full detail, a name is said as at full detail, in a summary too, except that a single underscore between two other characters is silent.
 - Below full detail, a string of more than three words is split at spaces, tabs, newlines and carriage returns, which are silent. A piece that's one word and then one of `. , ; : ! ?` is said without that mark, and any other as at full detail. The same goes for bytes, and for each stretch of text in an f-string.
 - Such a string is cut right after its 12th word, or its 4th at brief detail, if it has more, and the reading says how many more. A word is a run of letters and digits, so symbols don't count.
+- At brief detail, a run of more than five items is counted even if it has no spoken bracket. An item is whatever the commas separate, so the `/` and a bare `*` among parameters are items.
 - A character in a string or a name is said by its decimal code, as in "character 27", if it has no name here and isn't a visible letter, a digit or a mark on a letter.
 - A file with no statements is read as "no statements".

@@ -7,7 +7,7 @@ import unicodedata
 import listener
 from trees import LEVELS, Run, size_of, with_operands
 
-# What a brief reading says in place of a bracket's contents.
+# What a brief reading says in place of a bracket's contents, or of a long run of items.
 Counted = collections.namedtuple("Counted", "words tree")
 
 READERS_WORDS = {phrase.split()[0] for phrase in listener.VOCABULARY}
@@ -94,6 +94,9 @@ def say_string(value, detail):
 def gist_of(tree):
     if not isinstance(tree, Run):
         return tree
+    items = 1 + sum(operator == "comma" for operator, _ in tree.links)
+    if items > 5:
+        return Counted(f"{items} items", tree)
     operands = [gist_of(tree.first)]
     for operator, operand in tree.links:
         if operator not in listener.BRACKETS:

@@ -21,6 +21,9 @@ assert words_of("def f(a):\n    if a:\n        return g(a.b, 1) * (2 + c)\n" * 5
 assert times_heard("é", "[" + "'é', " * 100_000 + "]") == 100_000
 assert times_heard("ab", "'" + "ab c, " * 200_000 + "'") == 200_000
 assert times_heard("character", "'" + "ที่" * 200_000 + "'") == 0  # Thai has many marks, and no spaces.
+assert words_of("x = " + "a, " * 100_000, 1, "-d", "brief") == ["here, x gets 100000 items"]
+assert words_of("'" + "a-b, " * 200_000 + "'", 1, "-d", "brief") == ["here, quote a dash b comma a dash b unquote with 399996 more words"]
+assert words_of("'a b c d" + " +" * 200_000 + "'", 1) == ["here, quote a b c d" + " plus" * 200_000 + " unquote"]
 
 # These are close to the deepest that Python parses.
 assert times_heard("plus", "a" + " + a" * 2800) == 2800

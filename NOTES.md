@@ -1,13 +1,9 @@
 # Notes
 
 ## Open questions
-- **Does full detail leave out distant blocks?** SPEC.md doesn't say. Here it reads the whole file, so that every expression gets its wording, unless `--reach` asks for less.
-- **What counts as one statement?** Here it's whatever Python's ast module calls one, at any depth. So an `elif` counts, and an `else`, `except`, `finally`, `case` or decorator doesn't.
-- **How far does "the same wording" go?** Here grouping never rests on punctuation or capitals within a phrase, since a speech system may drop both. But a name that only sounds like one of the reader's words, as `thymes` or `notin` might, isn't detected, and `three_statements_left_out` sounds like a summary below full detail. Nor are capitals announced, so `Total = total` is heard as one name twice, and the strings "left1" and "left 1" get the same words.
-- **May the default detail mislead?** SPEC.md promises exact wording only at full detail. At normal detail, `x_minus_one * 2` is worded as `x - one * 2` is, and a string of more than three words loses its punctuation with no warning. So the pattern `^[a-z]+\d{2,4}$` is "a z d 2 4", and "from -1.5 to 2" is "from 1 5 to 2". Saying underscores, or keeping the punctuation of what isn't prose, would take more words.
-- **Should a brief reading count a long tuple?** Here it counts only what's in a bracket that's spoken. `x = [...]` with 200 items is "list 200 items", but `x = (...)` needs no spoken bracket, so all 200 are read. So are a function's parameters and an import's names.
-- **Should a file with a mistake be read as far as it can be?** Here it gets only Python's message and line, since ast gives no tree for it. Comments aren't read either, so a programmer needs another tool for both.
-- **Which grouping words could the rules do without?** Here a "group" is needed if Python needs parentheses there, even where no other reading would make sense, as in `await (await x)`. An expression in an f-string is grouped as it would be in a call, and `with a as *b`, which parses but can't compile, gets a group too. Each bracket gets its own end word, as in "end group end call", though the outer one could end both. The end of several blocks names only the outermost kind, once for each, though a mix of kinds could sometimes be shorter.
+- **Should a name called `something` be marked?** A brief reading says "f of something" for both `f(something)` and `f(a + b + c)`. Marking the name would change its words at full detail.
+- **Should "with 1 more word" be reworded?** Before an operator it's heard as "with 1 more word plus x", though "word plus" elsewhere means a name. No other expression gets those words, so it stays as it was asked for.
+- **Should a string's symbols be limited?** Only words count toward the cut. So a drawing or a table with few words has all its symbols read, even at brief detail.
 
 ## Rules that must always hold
 1. At normal and full detail, two expressions that are grouped differently never sound the same, whatever their names and strings are, and even when they're split into parts.
@@ -21,6 +17,9 @@
 9. Up to where a string is cut, I hear every character of it, apart from white space and the punctuation of prose.
 
 ## Other rules
+- A statement is whatever Python's ast module calls one, at any depth. So an `elif` counts, and an `else`, `except`, `finally`, `case` or decorator doesn't.
+- A group is needed wherever Python needs parentheses, as in `await (await x)`, and each bracket has its own end word, as in "end group end call". An expression in an f-string is grouped as it would be in a call, and `with a as *b` gets a group too.
+- The end of several blocks names only the outermost kind, once for each open block of that kind.
 - Comments aren't read, since Python's tree doesn't have them. A docstring is a statement like any other.
 - A file that Python 3.11 can't parse gets no reading, even if the mistake is far from the cursor. Its encoding is worked out as for an import, so a comment in a UTF-8 file may have stray bytes.
 - The cursor chooses a statement or a header, and not a piece of one. Between statements it chooses the next, in a comment beside one it chooses that one, and after them all it chooses the last. A position that's more than one column past the end of its line is refused.
@@ -31,7 +30,7 @@
 - A statement or a part that's still over 20 goes on in further phrases. Each has as many operators with their operands as fit in 20, and at least one.
 - A statement's parts are numbered from 1, and each is followed by those inside it. Each decorator numbers its own.
 - All that's inside an f-string points to the whole f-string, since Python 3.11's positions there are unreliable. So a call in one has its keyword arguments read last, wherever they're written.
-- Capitals are kept as written but not announced, so names or strings that differ only in them may sound alike. A run such as `xPlusY` or `αplusβ` is split into words, at capitals, digits and the edges of Latin letters, if one of them needs "word" before it, or if the whole run spells one of the reader's words, as `pLUS` does.
+- Capitals are kept as written. A run such as `xPlusY` or `αplusβ` is split into words, at capitals, digits and the edges of Latin letters, if one of them needs "word" before it, or if the whole run spells one of the reader's words, as `pLUS` does.
 - An apostrophe between two letters of a string is left in its word, as in "don't". It's named if it hides one of the reader's words, as in "star's" or "un'quote".
 - Below full detail, a name is said as at full detail, in a summary too, except that a single underscore between two other characters is silent.
 - Below full detail, a string of more than three words is split at spaces, tabs, newlines and carriage returns, which are silent. A piece that's one word and then one of `. , ; : ! ?` is said without that mark, and any other as at full detail. The same goes for bytes, and for each stretch of text in an f-string.

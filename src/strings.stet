@@ -62,12 +62,14 @@ type Piece = word(Word) | symbol(code: u32, count: Size)
 
 pub fn say_string(codes: [u32], detail: Detail) -> Text {
   claim is_string(result.parts(' '))
+  claim if detail == :full { is_quoted(result.parts(' ')) }
 
   say_pieces(pieces_of(codes, is_bytes: false), detail)
 }
 
 pub fn say_bytes(codes: [u32], detail: Detail) -> Text {
   claim is_string(result.parts(' '))
+  claim if detail == :full { is_quoted(result.parts(' ')) }
 
   spoken = say_pieces(pieces_of(codes, is_bytes: true), detail)
   "byte {spoken}"
@@ -75,6 +77,7 @@ pub fn say_bytes(codes: [u32], detail: Detail) -> Text {
 
 fn say_pieces(pieces: [Piece], detail: Detail) -> Text {
   claim is_string(result.parts(' ')) and result.parts(' ')[0] == "quote".bytes
+  claim if detail == :full { is_quoted(result.parts(' ')) }
 
   count = pieces.count(piece => piece is :word(_))
   if detail == :full or count <= most_spelled_words { return quoted(spelled(pieces)) }

@@ -103,6 +103,8 @@ fn with_operands_named(take term: Term, plan: Plan, edit parts: List<Term>) -> T
 
     // Naming more parts doesn't change what the earlier operands stand for.
     invariant stands_for(named_first, whole_first, parts, old parts.size)
+
+    // The same goes for the links that are done.
     invariant each_stands_for(named_links, whole_links, parts, old parts.size)
 
     Link { operator, operand, end } = take link

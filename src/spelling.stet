@@ -106,6 +106,7 @@ pub proof fn operand_goes_on(short: [[u8]], long: [[u8]]) {
       long,
     )
   } else if is_plain(short, :code) and is_plain(long, :code) {
+    // A name goes on only with "word", or with a word that isn't the reader's.
     plain_words_go_on(short, long, :code)
   }
 }

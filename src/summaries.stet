@@ -28,9 +28,13 @@ pub fn stretches_of(entries: [Entry], is_heard: [Bool]) -> List<Stretch> {
 
   var stretches = List<Stretch>(), from = 0
   while from < entries.size {
-    // The stretches so far are right, and the next begins under a header that's heard.
+    // The stretches so far leave no gap.
     invariant covers(stretches, from) and from <= entries.size
+
+    // The next begins under a header that's heard.
     invariant from == entries.size or has_heard_parent(entries[from], is_heard)
+
+    // Each so far goes as far as its block allows.
     invariant every stretch in stretches { fills_its_block(entries, is_heard, stretch) }
 
     var to = from + 1

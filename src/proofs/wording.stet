@@ -123,6 +123,7 @@ proof fn token_begins(token: Token, words: [[u8]]) {
     :group => words[0] == "group".bytes
   }
 
+  // So a name that begins with "word" isn't taken for an operator.
   prove every operator: Operator { first_word(operator) != "word".bytes }
 }
 

@@ -1,9 +1,7 @@
 # Notes
 
 ## Open questions
-- **Should a name called `something` be marked?** A brief reading says "f of something" for both `f(something)` and `f(a + b + c)`. Marking the name would change its words at full detail.
-- **Should "with 1 more word" be reworded?** Before an operator it's heard as "with 1 more word plus x", though "word plus" elsewhere means a name. No other expression gets those words, so it stays as it was asked for.
-- **Should a string's symbols be limited?** Only words count toward the cut. So a drawing or a table with few words has all its symbols read, even at brief detail.
+None.
 
 ## Rules that must always hold
 1. At normal and full detail, two expressions that are grouped differently never sound the same, whatever their names and strings are, and even when they're split into parts.

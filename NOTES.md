@@ -13,13 +13,16 @@ None.
 7. Reading a file never runs it or changes it.
 8. At any detail, no part of a name is worded as an operator, a grouping word or the end of a block.
 9. Up to where a string is cut, I hear every character of it, apart from white space and the punctuation of prose.
+10. In a draft, no code goes missing. Every statement and every broken line is either heard or counted, exactly once.
+11. A mistake is never hidden or repaired. I'm always told that the file doesn't parse, and a broken line that I hear is said character for character, never as working code.
+12. A file that Python can parse is read the same with `--draft` as without.
 
 ## Other rules
 - A statement is whatever Python's ast module calls one, at any depth. So an `elif` counts, and an `else`, `except`, `finally`, `case` or decorator doesn't.
 - A group is needed wherever Python needs parentheses, as in `await (await x)`, and each bracket has its own end word, as in "end group end call". An expression in an f-string is grouped as it would be in a call, and `with a as *b` gets a group too.
 - The end of several blocks names only the outermost kind, once for each open block of that kind.
 - Comments aren't read, since Python's tree doesn't have them. A docstring is a statement like any other.
-- A file that Python 3.11 can't parse gets no reading, even if the mistake is far from the cursor. Its encoding is worked out as for an import, so a comment in a UTF-8 file may have stray bytes.
+- Without `--draft`, a file that Python 3.11 can't parse gets no reading, even if the mistake is far from the cursor. Its encoding is worked out as for an import, so a comment in a UTF-8 file may have stray bytes.
 - The cursor chooses a statement or a header, and not a piece of one. Between statements it chooses the next, in a comment beside one it chooses that one, and after them all it chooses the last. A position that's more than one column past the end of its line is refused.
 - Reach is counted from the first and last lines of the cursor's statement. A statement that has a line within reach is read whole.
 - A summary stays inside one block. Above brief detail it names up to three of the outermost blocks that it stands for, and counts the rest. One that stands for later branches of a statement says how many they are.
@@ -36,3 +39,18 @@ None.
 - At brief detail, a run of more than five items is counted even if it has no spoken bracket. An item is whatever the commas separate, so the `/` and a bare `*` among parameters are items.
 - A character in a string or a name is said by its decimal code, as in "character 27", if it has no name here and isn't a visible letter, a digit or a mark on a letter.
 - A file with no statements is read as "no statements".
+
+### In a draft
+- The first phrase gives the line that Python names and its message, and points to that whole line. If Python names no line, or the file can't be decoded, it's refused. A stray byte in a comment is still allowed, unless it's on a broken line, which couldn't then be said.
+- The file is split into pieces, which are Python's logical lines. Blank lines and comment lines are passed over, even inside a piece. A line of a string isn't a comment, whatever it begins with.
+- A piece belongs to the nearest broken piece, or header that ends at its colon, that's above it, indented less and not yet ended by a dedent. A tab reaches the next multiple of 8 columns, and as in Python it's never the same indentation as 8 spaces.
+- A piece is broken if:
+  1. Python's parser wouldn't accept it anywhere. So `return` outside a function isn't broken.
+  2. It's indented differently from its block's first piece, or at all at the top level.
+  3. It's an `elif`, `else`, `except`, `finally` or `case` that can't continue an unbroken statement there. That has to be the one just before it in its block, with no broken piece between them. A `try` can't have an `else` before an `except`, or both `except` and `except*`.
+  4. It's a decorator that leads to no unbroken function or class, with only decorators between them.
+  5. It's a `match` with anything but unbroken cases directly under it. Its cases are then broken too, even one such as `case [a]: b`, which would be an annotation anywhere else.
+- A piece of the first kind stops early, as README.md's limits say. A comment doesn't count in whether its first line ends in a colon.
+- A broken line is said with any comment that's on it. Only spaces, tabs and form feeds are trimmed from it, since other white space may be the mistake.
+- For the cursor and for reach, a broken line is like a statement, and a broken block's first line is like a header. Neither is counted as a statement. A summary that hides some ends with their number, and it names a broken block "broken block".
+- "Empty block" is said whenever its header is, and isn't counted. A `match` with nothing under it has an empty block too.

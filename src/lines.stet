@@ -1,0 +1,149 @@
+// Finds Python's logical lines in a file that may not parse, and guesses where a broken one stops.
+import ./source { Span }
+
+// Python refuses brackets that are nested deeper than this.
+const most_open_brackets = 200
+
+// Python's own white space. Any other kind is a mistake, which has to be heard.
+const blank = ascii_set(" \t\u{c}")
+
+// A line that's neither blank nor a comment.
+pub data Line {
+  text: Span,  // without the white space around it
+  code: Span,  // the same, without any comment or joining backslash
+}
+
+// `width` has a tab stop every 8 columns. To Python, the count of `characters` has to agree too.
+pub data Indent { width: Int = 0, characters: Int = 0 }
+
+// What's still open at the end of a line.
+type Scanner {
+  brackets: Size = 0,
+  closer: Str = "",  // the quote marks that would end the string that it's in
+  is_joined: Bool = false,
+  has_mistake: Bool = false,
+}
+
+fn Scanner.is_open(self) -> Bool { @brackets > 0 or not @closer.is_empty() or @is_joined }
+
+// Moves past one line, and returns none if it's blank or a comment.
+fn Scanner.scan(edit self, text: Str, span: Span) -> Line? {
+  line = text.bytes[..span.end]
+  start = line.skip(span.start, blank)
+  is_comment = @closer.is_empty() and line.get(start) == '#'
+  @is_joined = false
+
+  var at = span.start
+  while at < line.size {
+    if line[at] == '\\' and at + 1 == line.size {
+      @is_joined = true
+      break
+    }
+
+    if @closer.is_empty() and line[at] == '#' { break }
+    at += if @closer.is_empty() { @scan_code(line[at..]) } else { @scan_string(line[at..]) }
+  }
+
+  // An unclosed one-line string ends with its line.
+  if @closer.size == 1 and not @is_joined {
+    @closer = ""
+    @has_mistake = true
+  }
+
+  if start == line.size or is_comment { return none }
+  Line { text: trimmed(line, start, line.size), code: trimmed(line, start, at) }
+}
+
+// Each of these two returns how many bytes it has passed.
+fn Scanner.scan_code(edit self, rest: [u8]) -> Int {
+  match rest[0] {
+    '"' => @closer = if rest.starts_with(`"""`) { `"""` } else { `"` }
+    '\'' => @closer = if rest.starts_with("'''") { "'''" } else { "'" }
+    '(' | '[' | '{' => @brackets += 1
+    ')' | ']' | '}' if @brackets > 0 => @brackets -= 1
+    ')' | ']' | '}' | '\\' => @has_mistake = true
+    else => {}
+  }
+
+  if @brackets > most_open_brackets { @has_mistake = true }
+  max(@closer.size, 1)
+}
+
+fn Scanner.scan_string(edit self, rest: [u8]) -> Int {
+  if rest[0] == '\\' { return 2 }
+  if rest.starts_with(@closer) { replace(edit @closer, "").size } else { 1 }
+}
+
+fn trimmed(line: [u8], start: Size, end: Size) -> Span {
+  last = line[start..end].find_last_where(byte => not blank.has(byte))
+  Span { start, end: if last is some(at) { start + at + 1 } else { start } }
+}
+
+// Each line of the file, without its line break.
+pub fn rows_of(text: Str) -> List<Span> {
+  var rows = List<Span>(), start = 0
+  while start < text.size {
+    end = start + text.bytes[start..].find_or_end('\n')
+    rows.push(Span { start, end })
+    start = end + 1
+  }
+
+  rows
+}
+
+// Some rows from the top of those that were given, and the lines among them.
+pub data Run { row_count: Size, lines: List<Line> }
+
+// Returns the logical line that these rows begin with, or none if its brackets or quotes show that
+// Python won't accept it. Giving up at the first mistake keeps a file full of them quick to read.
+pub fn logical_line(text: Str, rows: [Span]) -> Run? {
+  var scanner = Scanner {}, lines = List<Line>()
+  for at, row in rows {
+    if scanner.scan(text, row) is some(line) { lines.push(line) }
+    if scanner.has_mistake { return none }
+    if not scanner.is_open() { return Run { row_count: at + 1, lines } }
+  }
+
+  none
+}
+
+// The same for one that Python won't accept. It stops early, so that an unclosed bracket or quote
+// doesn't swallow the file.
+pub fn broken_logical_line(text: Str, rows: [Span]) -> Run {
+  var scanner = Scanner {}, lines = List<Line>()
+  for at, row in rows {
+    if scanner.scan(text, row) is some(line) {
+      if at > 0 and starts_afresh(text, row, rows[0]) { return Run { row_count: at, lines } }
+      lines.push(line)
+    }
+
+    is_header = lines is [first] and not scanner.is_joined and ends_in_colon(text, first.code)
+    if is_header or not scanner.is_open() { return Run { row_count: at + 1, lines } }
+  }
+
+  Run { row_count: rows.size, lines }
+}
+
+fn starts_afresh(text: Str, row: Span, first: Span) -> Bool {
+  is_closing = text[text.bytes.skip(row.start, blank)] is ')' | ']' | '}'
+  not is_closing and indent_at(text, row.start).width <= indent_at(text, first.start).width
+}
+
+pub fn ends_in_colon(text: Str, code: Span) -> Bool { text[code.start..code.end].ends_with(":") }
+
+// As in Python, a form feed starts the count again, and a line that's only a backslash at the
+// margin takes the indentation of the next.
+pub fn indent_at(text: Str, start: Size) -> Indent {
+  var width = 0, characters = 0, at = start
+  loop {
+    match text.get(at) {
+      some(' ') => (width, characters) = (width + 1, characters + 1)
+      some('\t') => (width, characters) = ((width + 1).round_up(8), characters + 1)
+      some(0x0c) => (width, characters) = (0, 0)
+      some('\\') if width == 0 and text.get(at + 1) == '\n' => at += 1
+      else => return Indent { width, characters }
+    }
+
+    at += 1
+  }
+}

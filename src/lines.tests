@@ -1,0 +1,51 @@
+fn texts_of(code: Str, run: Run) -> List<Text> {
+  run.lines.map(line => "{code[line.text.start..line.text.end]}")
+}
+
+fn whole(code: Str) -> List<Text>? { texts_of(code, try logical_line(code, rows_of(code))) }
+
+fn stopped(code: Str) -> List<Text> { texts_of(code, broken_logical_line(code, rows_of(code))) }
+
+test "a logical line lasts while a bracket, a string or a backslash keeps it open" {
+  expect whole(" a = 1 \nb") == ["a = 1"]
+  expect whole("f(a,  # )\n\n  # note\n')')\nb") == ["f(a,  # )", "')')"]
+  expect whole("'''a\n# b\n\\'''\n'''\nc") == ["'''a", "# b", `\'''`, "'''"]
+  expect whole("a + \\\nb  # \\\nc") == [`a + \`, `b  # \`]
+  expect whole("'a\\\nb\\\\'\nc") == [`'a\`, `b\\'`]
+  expect whole(each("\na", " # note\na")) == []
+}
+
+test "one that can't be Python is given up" {
+  expect whole(each("f(a\nb\n", "'a\nb'", "'''a\n", "a \\\n", "a) + (\n)", "a \\ b")) is none
+  expect whole("(".repeat(200) + ")".repeat(200)) is not none
+  expect whole("(".repeat(201) + ")".repeat(201)) is none
+}
+
+test "a broken one stops after a first line that ends in a colon" {
+  expect stopped("if f(a:\n  b") == ["if f(a:"]
+  expect stopped("if f(a:  # note\n  b") == ["if f(a:  # note"]
+  expect stopped("f(a  # note:\n  b:\n  c") == ["f(a  # note:", "b:", "c"]
+  expect stopped("if a b: \\\n  c") == [`if a b: \`, "c"]
+}
+
+test "or else before a line that's no further in, unless that closes a bracket" {
+  expect stopped(" f(a\n  b\n# note\n\n  c\n d\n  e") == ["f(a", "b", "c"]
+  expect stopped(" f([a b\n]\n )\n  c") == ["f([a b", "]", ")"]
+  expect stopped("'''a\n b\nc") == ["'''a", "b"]
+}
+
+test "an unclosed one-line string ends with its line" {
+  expect stopped("'a (\n  b") == ["'a ("]
+  expect stopped("f('a)\n  b)\n  c") == ["f('a)", "b)"]
+}
+
+test "only Python's white space is trimmed" {
+  expect stopped("\t\u{c} \u{a0}a\u{b} \t") == ["\u{a0}a\u{b}"]
+}
+
+test "indentation is measured as Python measures it" {
+  expect indent_at("  \t a", 0) == Indent { width: 9, characters: 4 }
+  expect indent_at("  \u{c} a", 0) == Indent { width: 1, characters: 1 }
+  expect indent_at("\\\n  a", 0).width == 2
+  expect indent_at(" \\\n  a", 0).width == 1
+}

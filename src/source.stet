@@ -149,7 +149,7 @@ pub fn Source.next_name(self, from: Size) -> Span {
   Span { start, end }
 }
 
-fn is_in_name(byte: u8) -> Bool {
+pub fn is_in_name(byte: u8) -> Bool {
   byte.is_letter() or byte.is_digit() or byte == '_' or byte > 127
 }
 

@@ -1,5 +1,5 @@
 // A parsed file, as a tree with the kinds and field names that Python's ast module documents.
-import ./python { Item, Python }
+import ./python { Item, Parsed, Python }
 import ./source { Source, Span }
 
 // Apart from `children`, the fields are those of a python.Item.
@@ -16,14 +16,40 @@ pub data File { source: Source, module: Node }
 
 // Fails with a python.Refusal if the bytes aren't valid Python.
 pub fn parse(bytes: [u8]) -> File {
-  parsed = match Python.parse(bytes) {
+  parsed = ask_python(bytes)
+  source = Source.new(parsed.text, strings_in(parsed.items))
+  File { source, module: assemble(take parsed.items) }
+}
+
+pub data Excerpt { module: Node, strings: List<Span> }
+
+// Parses one span of a file's text, between some code that isn't in the file. The positions are the
+// file's, and what was added is at the edges of the span. It fails as `parse` does.
+pub fn parse_excerpt(before: Str, text: Str, span: Span, after: Str) -> Excerpt {
+  // At the very top, Python would pass over a byte-order mark.
+  top = "\n{before}"
+  var parsed = ask_python("{top}{text[span.start..span.end]}{after}")
+  for edit entry in parsed.items {
+    Span { start, end } = entry.0.span
+    entry.0.span = Span { start: within(span, start - top.size), end: within(span, end - top.size) }
+  }
+
+  Excerpt { strings: strings_in(parsed.items), module: assemble(take parsed.items) }
+}
+
+fn within(span: Span, offset: Int) -> Size { (span.start + offset).clamp(span.start, span.end) }
+
+fn ask_python(bytes: [u8]) -> Parsed {
+  match Python.parse(bytes) {
     :parsed(parsed) => parsed
     :refused(refusal) => fail refusal
   }
+}
 
-  var strings = parsed.items.filter_map(((item, _)) => string_span(item))
+fn strings_in(items: [(Item, Size)]) -> List<Span> {
+  var strings = items.filter_map(((item, _)) => string_span(item))
   strings.dedup()
-  File { source: Source.new(parsed.text, strings), module: assemble(take parsed.items) }
+  strings
 }
 
 fn string_span(item: Item) -> Span? {

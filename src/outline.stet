@@ -10,11 +10,12 @@ import ./syntax { File, Node }
 import ./terms { Link, Term, chain, link, nothing, prefix, series }
 
 // A branch is a later header of the same statement, such as an `else` or a `case`. An `elif` is a
-// branch, and to Python's ast module it's a statement too.
+// branch, and to Python's ast module it's a statement too. Only a draft has broken lines.
 pub table Role | is_statement: Bool | is_branch: Bool {
   statement    | true               | false
   elif         | true               | true
   branch       | false              | true
+  broken       | false              | false
 }
 
 // A compound statement, from its first header to the end of its last block.
@@ -24,8 +25,9 @@ pub data Entry {
   role: Role,
   depth: Size,        // how many blocks it's in. A branch has the depth of its first header
   parent: Size?,      // the header of the block that it's in, or for a branch, its first header
-  terms: List<Term>,  // any decorators, and then the statement or header
+  terms: List<Term>,  // any decorators, and then the statement or header. A broken line is a string
   opens: Block?,
+  has_empty_block: Bool = false,
 } where terms.size > 0
 
 pub fn Entry.span(self) -> Span { @terms[0].span.through(@terms[@terms.size - 1].span) }
@@ -49,10 +51,12 @@ fn add_block(source: Source, nodes: [Node], place: Place, edit entries: List<Ent
   for node in nodes {
     invariant is_nested(entries) and adds_within(old entries, entries, 2 * place.depth)
 
+    if node.kind == "EmptyBlock" { continue }
     Place { depth, parent } = place
+    role: Role = if node.kind is "BrokenLine" | "BrokenBlock" { :broken } else { :statement }
     if block_word(node.kind) is not some(word) {
-      terms: List<Term> = [simple_statement(source, node)]
-      entries.push(Entry { role: :statement, depth, parent, terms, opens: none })
+      term = if role == :broken { broken_line(node) } else { simple_statement(source, node) }
+      entries.push(Entry { role, depth, parent, terms: [term], opens: none })
       continue
     }
 
@@ -60,11 +64,16 @@ fn add_block(source: Source, nodes: [Node], place: Place, edit entries: List<Ent
     span = terms[0].span.through(node.span)
     opens = Block { word, name: node.optional("name")?.text, span }
     first = Place { depth, parent: entries.size }
-    entries.push(Entry { role: :statement, depth, parent, terms, opens })
-    add_block(source, node.list("body"), Place { ..first, depth: depth + 1 }, edit entries)
+    body = node.list("body")
+    entries.push(Entry { role, depth, parent, terms, opens, has_empty_block: is_empty_block(body) })
+    add_block(source, body, Place { ..first, depth: depth + 1 }, edit entries)
     add_branches(source, node, first, edit entries)
   }
 }
+
+fn broken_line(node: Node) -> Term { terms.atom(node.span, :string(node.codes)) }
+
+fn is_empty_block(body: [Node]) -> Bool { body is [only] and only.kind == "EmptyBlock" }
 
 fn block_word(kind: Str) -> Str? {
   match kind {
@@ -76,6 +85,7 @@ fn block_word(kind: Str) -> Str? {
     "With" | "AsyncWith" => "with"
     "Try" | "TryStar" => "try"
     "Match" => "match"
+    "BrokenBlock" => "broken"
     else => none
   }
 }
@@ -131,6 +141,7 @@ fn add_branch(
     parent: place.parent,
     terms: [header],
     opens: none,
+    has_empty_block: is_empty_block(body),
   })
 
   add_block(source, body, inside, edit entries)
@@ -156,6 +167,7 @@ fn decorators(source: Source, node: Node) -> List<Term> {
 }
 
 fn first_header(source: Source, node: Node) -> Term {
+  if node.kind == "BrokenBlock" { return broken_line(node.child("line")) }
   start = node.span.start
   header_at(source, start, match node.kind {
     "FunctionDef" => function_links(source, :function, node)

@@ -1,0 +1,89 @@
+import ./outline
+
+// Gives each entry's source, indented by its depth. A broken one has "!" before it, and a header
+// with an empty block has "()" after it.
+fn laid_out(code: Str) -> List<Text> {
+  outline.entries_of(file_of(code)).map(entry => {
+    Span { start, end } = entry.span()
+    mark = if entry.role == :broken { "!" } else { "" }
+    "{" ".repeat(entry.depth)}{mark}{code[start..end]}{if entry.has_empty_block { "()" } else { "" }}"
+  })
+}
+
+test "code with no mistake has the entries that Python's own tree gives" {
+  code = "@a\n@(b)\nclass C:\n def f(): 'else'\nif a: b;\nelif c:\n d; e\nelse:\n if f: g\n"
+    + "try:\n a\nexcept* B: c\nelse: d\nfinally:\n e;\nmatch a:\n case [b]: c\n case _:\n  d\n"
+  expect outline.entries_of(file_of(code)) == outline.entries_of(syntax.parse(code))
+}
+
+test "a broken piece has its later lines, and then the pieces that are further in" {
+  expect laid_out("f(a\n  b c)\n   d\n   if e:\n    f g\nh")
+    == ["!f(a", " !b c)", " d", " if e:", "  !f g", "h"]
+}
+
+test "a piece is broken if it's indented differently from the first in its block" {
+  expect laid_out(" a\n b\nc") == ["!a", "!b", "c"]
+  expect laid_out("if a:\n  b\n   c\n    d\n  e\n f\n  g")
+    == ["if a:", " b", " !c", "  d", " e", " !f", "  g"]
+  expect laid_out("if a: b\n c\nelse: d") == ["if a:", " b", "!c", "!else: d"]
+  expect laid_out("if a:\n\tb\n        c") == ["if a:", " b", " !c"]
+}
+
+test "a branch is broken unless it continues the unbroken statement before it" {
+  expect laid_out("if a\n b\nelse:\n c") == ["!if a", " b", "!else:", " c"]
+  expect laid_out("if a:\n b c\nelse:\n d") == ["if a:", " !b c", "else:", " d"]
+  expect laid_out("if a: b\nelif c\nelse: d").last_items(2) == ["!elif c", "!else: d"]
+
+  (before, branch) = each(
+    ("a", "else: z"),
+    ("with a: b", "else: z"),
+    ("while a: b", "elif y: z"),
+    ("if a: b\nelse: c", "elif y: z"),
+    ("if a: b\nelse: c", "finally: z"),
+    ("try: a", "else: z"),
+    ("try: a\nexcept B: c", "except* Y: z"),
+    ("try: a\nexcept B: c\nelse: d", "except: z"),
+    ("try: a\nfinally: b", "finally: z"),
+    ("match a:\n case 1: b", "case 2: z"),
+  )
+  expect laid_out("{before}\n{branch}") == laid_out(before) + ["!{branch}"]
+}
+
+test "a decorator is broken unless it leads to an unbroken function or class" {
+  expect laid_out("@a\n@b\ndef f(:\n c") == ["!@a", "!@b", "!def f(:", " c"]
+  expect laid_out("@a\n@b(\n@c\nclass D: e") == ["!@a", "!@b(", "@c\nclass D:", " e"]
+  expect laid_out("@a\n def f(): b") == ["!@a", " def f():", "  b"]
+  expect laid_out("if a:\n @b\ndef f(): c") == ["if a:", " !@b", "def f():", " c"]
+  expect laid_out("@a\nelse: b") == ["!@a", "!else: b"]
+}
+
+test "a match is broken, and so are its cases, if anything else is directly under it" {
+  expect laid_out("match a:\n case 1:\n  b c") == ["match a:", "case 1:", " !b c"]
+  expect laid_out("match a:\n case [b]: c\n d") == ["!match a:", " !case [b]: c", " d"]
+  expect laid_out("match a:\n case 1: b\n  c") == ["!match a:", " !case 1: b", "  c"]
+  expect laid_out("match a:\n  case 1: b\n case 2: c")
+    == ["!match a:", " !case 1: b", " !case 2: c"]
+  expect laid_out("case [a]: b") == ["case [a]: b"]
+}
+
+test "any header can have an empty block" {
+  expect laid_out("try:\nexcept:\nelse:\nfinally:\nmatch a:\nmatch b:\n case 1:\nif c:\nelif d:")
+    == [
+      "try:()",
+      "except:()",
+      "else:()",
+      "finally:()",
+      "match a:()",
+      "match b:",
+      "case 1:()",
+      "if c:()",
+      "elif d:()",
+    ]
+}
+
+test "a broken line's brackets and keywords aren't taken for its neighbors'" {
+  expect laid_out("a = (\nb\nc)") == ["!a = (", "b", "!c)"]
+  expect laid_out("(a b\nc.d\n)").first_items(2) == ["!(a b", "c.d"]
+  expect laid_out("if a:\n b else\nelse:\n elif c: d")
+    == ["if a:", " !b else", "else:", " !elif c: d"]
+}

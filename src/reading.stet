@@ -12,6 +12,7 @@ import ./outline { Block, Entry }
 import ./parts { Piece }
 import ./rejoining { gathered, joined, rejoined, restored, restored_links }
 import ./source { Source, Span }
+import ./strings
 import ./summaries { Stretch }
 import ./syntax { File }
 import ./terms { Term }
@@ -32,7 +33,8 @@ pub fn read(source: Source, entries: [Entry], request: Request) -> List<Passage>
   // Each entry is in exactly one passage, in order.
   claim summaries.covers(result.map(passage => passage.stretch), entries.size)
 
-  // A passage says one entry, or begins with the exact number of statements that it leaves out.
+  // A passage says one entry, or begins with the exact number of statements that it leaves out
+  // and ends with the exact number of any broken lines.
   claim every passage in result {
     if passage.stretch.is_heard {
       passage.stretch.to == passage.stretch.from + 1
@@ -107,6 +109,7 @@ spec fn is_summary(passage: Passage, entries: [Entry]) -> Bool {
   from < to <= entries.size
     and passage.phrases is [phrase]
     and summaries.begins_with_count(phrase.words, entries[from..to])
+    and summaries.ends_with_broken_count(phrase.words, entries[from..to])
     and every at in from..to { summaries.is_in_same_block(entries, from, at) }
 }
 
@@ -126,8 +129,8 @@ fn summary_phrase(left_out: [Entry], detail: Detail) -> Phrase {
 }
 
 fn phrases_of_entry(entry: Entry, detail: Detail, is_here: Bool) -> List<Phrase> {
-  // It has each term's phrases, and only the first can be marked.
-  spec unmarked = entry.terms.flat_map(term => phrases_of(term, detail))
+  // Only the first can be marked.
+  spec unmarked = unmarked_phrases(entry, detail)
   claim result.size == unmarked.size and every at, phrase in result {
     phrase.span == unmarked[at].span
       and phrase.words
@@ -138,8 +141,44 @@ fn phrases_of_entry(entry: Entry, detail: Detail, is_here: Bool) -> List<Phrase>
         }
   }
 
-  var phrases = entry.terms.flat_map(term => phrases_of(term, detail))
+  var phrases = unmarked_phrases(entry, detail)
   if is_here { phrases[0].words = "here, {phrases[0].words}" }
+  phrases
+}
+
+fn unmarked_phrases(entry: Entry, detail: Detail) -> List<Phrase> {
+  // Code has each term's phrases, and nothing more unless its block is empty.
+  claim if entry.role != :broken {
+    spec said = entry.terms.flat_map(term => phrases_of(term, detail))
+    if entry.has_empty_block {
+      result.size == said.size + 1
+        and result[..said.size] == said
+        and result[said.size].words == "empty block"
+    } else {
+      result == said
+    }
+  }
+
+  // Whatever the detail, a broken line is said to be broken, and then all its text is quoted.
+  claim if entry.role == :broken {
+    result is [phrase]
+      and entry.terms[0].form is :atom(:string(codes))
+      and phrase.words
+        == (if entry.opens is none { "broken line, ".bytes } else { "broken block, ".bytes })
+          + strings.say_string(codes, :full)
+  }
+
+  if entry.role == :broken {
+    :atom(:string(codes)) = entry.terms[0].form else panic("a broken line is a string")
+    label: Str = if entry.opens is none { "broken line" } else { "broken block" }
+    return [Phrase { span: entry.span(), words: "{label}, {strings.say_string(codes, :full)}" }]
+  }
+
+  var phrases = entry.terms.flat_map(term => phrases_of(term, detail))
+  if entry.has_empty_block {
+    phrases.push(Phrase { span: entry.terms[entry.terms.size - 1].span, words: "empty block" })
+  }
+
   phrases
 }
 

@@ -1,3 +1,4 @@
+import ./draft
 import ./script
 import ./source { Position }
 import ./syntax
@@ -76,4 +77,48 @@ test "reach is counted from both ends of the cursor's statement" {
 test "a summary names three blocks, and counts the rest" {
   expect heard("a\nif b: c\n" + "def f(): d\n".repeat(1200), reach: 0)[1]
     == "2402 statements left out, including if block, function f, function f, and 1198 more blocks"
+}
+
+fn draft_heard(code: Str, line: Int, detail: Detail, reach: Int?) -> List<Text> {
+  file = draft.file_of(code)
+  offset = file.source.offset_of(Position { line, column: 1 }) else panic("the line is there")
+  words = script.script_of(file, Request { offset, detail, reach }, has_positions: true)
+  words.lines().map(each => "{each.trim_suffix(".")}")
+}
+
+test "a broken line is said in full at every detail, with its comment" {
+  expect draft_heard("a\n  b_c(d, e f g  # h. \n", 2, each(Detail.all), none)[1]
+    == "2:3-2:21\there, broken line, quote b underscore c left paren d comma space e f g"
+      + " space repeated 2 hash space h dot unquote"
+}
+
+test "a broken block ends as any other does" {
+  expect draft_heard("if a\n if b\n  if c: d;\ne", 1, :full, none).last_items(2)
+    == ["1:1-3:11\tend broken, end broken", "4:1-4:2\te"]
+}
+
+test "an empty block follows its header, and has the header's range" {
+  expect draft_heard("@a\ndef f():\nb", 3, :full, none) == [
+    "1:1-1:3\tdecorator a",
+    "2:1-2:9\tfunction f",
+    "2:1-2:9\tempty block",
+    "1:1-2:9\tend function",
+    "3:1-3:2\there, b",
+  ]
+}
+
+test "an empty block is heard with a header that's out of reach" {
+  expect draft_heard("if a:\nelse:\n b", 3, :brief, 0)
+    == ["1:1-1:6\tif a", "1:1-1:6\tempty block", "2:1-2:6\telse", "3:2-3:3\there, b"]
+}
+
+test "a summary ends with its number of broken lines" {
+  code = "if a:\n b\nelse:\n c d\ndef f(:\n e f\n g"
+  expect draft_heard(code, 2, :normal, 0).last_items(3) == [
+    "3:1-4:5\t0 statements left out, in 1 branch, plus 1 broken line",
+    "1:1-4:5\tend if",
+    "5:1-7:3\t1 statement left out, including broken block, plus 2 broken lines",
+  ]
+  expect draft_heard(code, 2, :brief, 0).last()
+    == "5:1-7:3\t1 statement left out, plus 2 broken lines"
 }

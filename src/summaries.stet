@@ -1,4 +1,5 @@
-// Gathers the entries that a reading leaves out, and says how many statements they are.
+// Gathers the entries that a reading leaves out, and says how many statements and broken lines they
+// are.
 part proofs/summaries
 
 import ./detail { Detail }
@@ -114,16 +115,27 @@ fn shares_summary(first: Entry, later: Entry) -> Bool {
 pub fn summary_of(left_out: [Entry], detail: Detail) -> Text {
   require not left_out.is_empty()
 
-  claim begins_with_count(result, left_out)
+  claim begins_with_count(result, left_out) and ends_with_broken_count(result, left_out)
 
   count = left_out.count(entry => entry.role.is_statement)
-  "{names.say_count(count, "statement", "statements")} left out{contents_of(left_out, detail)}"
+  words =
+    "{names.say_count(count, "statement", "statements")} left out{contents_of(left_out, detail)}"
+  broken = left_out.count(entry => entry.role == :broken)
+  if broken == 0 { return words }
+  "{words}, plus {names.say_count(broken, "broken line", "broken lines")}"
 }
 
 pub spec fn begins_with_count(words: [u8], left_out: [Entry]) -> Bool {
   count = left_out.count(entry => entry.role.is_statement)
   noun: Str = if count == 1 { " statement" } else { " statements" }
   (signed_decimal(count) + noun + " left out").is_prefix_of(words)
+}
+
+pub spec fn ends_with_broken_count(words: [u8], left_out: [Entry]) -> Bool {
+  count = left_out.count(entry => entry.role == :broken)
+  noun: Str = if count == 1 { " broken line" } else { " broken lines" }
+  ending = ", plus ".bytes + signed_decimal(count) + noun
+  count == 0 or (ending.size <= words.size and words[words.size - ending.size..] == ending)
 }
 
 fn contents_of(left_out: [Entry], detail: Detail) -> Text {

@@ -5,14 +5,41 @@
 // - an EmptyBlock, as all that's under a header with nothing under it
 import ./lines { Indent, Line }
 import ./pieces { Code, Kind, Piece, pieces_of }
+import ./python { Decoded, Python, Refusal }
 import ./source { Source, Span }
-import ./syntax { File, Node }
+import ./strings
+import ./syntax { File, Mistake, Node }
 
-pub fn file_of(text: Str) -> File {
+// Fails as syntax.parse does, but only if Python names no line or the file can't be decoded.
+pub fn parse(bytes: [u8]) -> File {
+  syntax.parse(bytes) catch Refusal(refusal) { draft_of(bytes, refusal) else fail refusal }
+}
+
+fn draft_of(bytes: [u8], refusal: Refusal) -> File? {
+  line = try refusal.line
+  if line < 1 { return none }
+  Decoded { text, has_stray_bytes } = try Python.decode(bytes)
+
+  // After the last line break there's an empty line, which has no row.
+  span = lines.rows_of(text).get(line - 1) else Span { start: text.size, end: text.size }
+  var file = file_of(text, has_stray_bytes) catch StrayByte(_) { return none }
+  file.mistake = Mistake { line, span, message: refusal.message }
+  file
+}
+
+data StrayByte {}
+
+pub fn file_of(text: Str, has_stray_bytes: Bool = false) -> File {
   all_pieces = pieces_of(text)
   var nester = Nester { text, pieces: all_pieces, leads_to_definition: definitions_in(all_pieces) }
   var body = List<Node>()
   while nester.at < all_pieces.size { body.append(nester.statements(Indent {})) }
+
+  // A stray byte can't be said, so it's allowed only in a comment that isn't on a broken line.
+  if has_stray_bytes {
+    said = all_pieces.flat_map(piece => piece.lines.map(line => line.code)) + nester.broken_lines
+    if said.any(span => text[span.start..span.end].contains("\u{fffd}")) { fail StrayByte {} }
+  }
 
   // Broken lines are blotted out as strings are, so that a search for syntax never finds theirs.
   File {
@@ -97,7 +124,7 @@ fn Nester.broken(edit self) -> Node {
 }
 
 fn broken_line(text: Str, line: Line) -> Node {
-  codes = text[line.text.start..line.text.end].char_list().map(char => u32(Int(char)))
+  codes = strings.codes_of(text[line.text.start..line.text.end])
   Node { ..new_node("BrokenLine", line.text, []), codes }
 }
 

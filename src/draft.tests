@@ -87,3 +87,26 @@ test "a broken line's brackets and keywords aren't taken for its neighbors'" {
   expect laid_out("if a:\n b else\nelse:\n elif c: d")
     == ["if a:", " !b else", "else:", " !elif c: d"]
 }
+
+test "a draft is refused if Python names no line" {
+  expect parse(concat(["a b", [0]])) fails Refusal { line: none, .. }
+  expect parse("# coding: none\na b") fails Refusal { line: 0, .. }
+  expect parse("-".repeat(100_000) + "x") fails Refusal { line: none, .. }
+}
+
+test "or if it has a stray byte that would have to be said" {
+  (before, after) = each(("a = '", "'"), ("a b\n'", "'"), ("a b\nc", ""), ("a b  # ", ""))
+  expect parse(concat([before, [0xe9], after])) fails Refusal { .. }
+}
+
+test "any other comment may have a stray byte, and any line may have U+FFFD" {
+  (before, after) = each(("# ", "\na b"), ("a  # ", "\nb c"), ("(a  # ", "\n)\nb c"))
+  expect parse(concat([before, [0xe9], after])).mistake?.message == "invalid syntax"
+  expect parse("a b \u{fffd}").mistake?.line == 1
+}
+
+test "a draft's declared encoding and line ends are honored" {
+  file = parse(concat(["# coding: latin-1\r\n", [0xe9], " b\rc"]))
+  expect file.mistake?.span == Span { start: 18, end: 22 }
+  expect file.module.child("body").codes == [0xe9, 32, 98]
+}

@@ -6,6 +6,7 @@ import cli
 import io
 import system
 import ./detail { Detail }
+import ./draft
 import ./python { Refusal }
 import ./reading { Request }
 import ./script { script_of }
@@ -19,6 +20,7 @@ data Options {
   detail: Detail = :normal,  // how much to say
   reach: Reach?,  // summarize what's over N lines away (0 if brief, 5 if normal, no limit if full)
   words_only: Bool,  // leave out the source positions
+  draft: Bool,  // read the file even if Python can't parse it
 }
 
 type Reach = Int where it >= 0
@@ -48,7 +50,7 @@ fn script_for(bytes: [u8], options: Options) -> Text {
     }
   }
 
-  file = syntax.parse(bytes)
+  file = if options.draft { draft.parse(bytes) } else { syntax.parse(bytes) }
   offset = file.source.offset_of(options.position) else fail OutsideFile {}
   reach = options.reach else options.detail.reach
   request = Request { offset, detail: options.detail, reach }

@@ -250,3 +250,215 @@ test "full detail says every underscore, symbol and item" with scenarios {
     )
   )
 }
+
+// Has these lines read as a draft, and checks each line that's printed.
+fn expect_draft(arguments: Str, code: [Str], printed: [Str]) {
+  expect run_command("- {arguments} --draft", input: code.join("\n") + "\n")
+    == CommandResult { stdout: printed.join("\n") + "\n" }
+}
+
+test "a draft says the mistake first, and reads around each broken line" with scenarios {
+  with_tool(
+    () => expect_draft(
+      "2",
+      [
+        "def total(order):",
+        "    price = sum(order",
+        "    if price > 100",
+        "        price -= 5",
+        "    return price",
+      ],
+      [
+        "2:1-2:22\tcan't parse line 2, quote apostrophe left paren apostrophe space was never"
+          + " closed unquote.",
+        "1:1-1:18\tfunction total taking order.",
+        "2:5-2:22\there, broken line, quote price space equals space sum left paren order"
+          + " unquote.",
+        "3:5-3:19\tbroken block, quote if price space right angle space 100 unquote.",
+        "4:9-4:19\tprice minus equals 5.",
+        "3:5-4:19\tend broken.",
+        "5:5-5:17\treturn price.",
+      ],
+    )
+  )
+}
+
+test "each line of a broken piece is said, apart from its comment lines" with scenarios {
+  with_tool(
+    () => expect_draft(
+      "4 -w",
+      [
+        "rates = dict(",
+        "    low=1",
+        "    # per mile",
+        "    high=2,",
+        ")",
+        `note = "to do`,
+        "print(rates)",
+      ],
+      [
+        "can't parse line 6, quote unterminated string literal space left paren detected"
+          + " word at line 6 right paren unquote.",
+        "broken block, quote rates space equals space dict left paren unquote.",
+        "broken line, quote low equals 1 unquote.",
+        "here, broken line, quote high equals 2 comma unquote.",
+        "broken line, quote right paren unquote.",
+        "end broken.",
+        "broken line, quote note space equals space double quote to do unquote.",
+        "print of rates.",
+      ],
+    )
+  )
+}
+
+test "a draft may have empty blocks, and a try with nothing after it" with scenarios {
+  with_tool(
+    () => expect_draft(
+      "2",
+      [
+        "try:",
+        "    for x in xs:",
+        "    y = 1",
+        "z = 2",
+        "if z:",
+      ],
+      [
+        "3:1-3:10\tcan't parse line 3, quote expected an indented block after space"
+          + " apostrophe for apostrophe space statement on line 2 unquote.",
+        "1:1-1:5\ttry.",
+        "2:5-2:17\there, for each x from xs.",
+        "2:5-2:17\tempty block.",
+        "2:5-2:17\tend for.",
+        "3:5-3:10\ty gets 1.",
+        "1:1-3:10\tend try.",
+        "4:1-4:6\tz gets 2.",
+        "5:1-5:6\tif z.",
+        "5:1-5:6\tempty block.",
+      ],
+    )
+  )
+}
+
+test "code is broken where it's out of place" with scenarios {
+  with_tool(
+    () => expect_draft(
+      "5 -w -d full",
+      [
+        "def f():",
+        "    a = 1",
+        "      b = 2",
+        "    else:",
+        "        c = 3",
+        "    @cache",
+        "    return a",
+      ],
+      [
+        "can't parse line 3, quote unexpected indent unquote.",
+        "function f.",
+        "a gets 1.",
+        "broken line, quote b space equals space 2 unquote.",
+        "broken block, quote else colon unquote.",
+        "here, c gets 3.",
+        "end broken.",
+        "broken line, quote at sign cache unquote.",
+        "return a.",
+      ],
+    )
+  )
+}
+
+test "a draft's summaries count its broken lines" with scenarios {
+  with_tool(
+    () => expect_draft(
+      "6 -r 0",
+      [
+        "a = 1",
+        "b = = 2",
+        "class C",
+        "    def m(self):",
+        "        x = (",
+        "        y = 2",
+        "        return y",
+        "    def n(self):",
+        "        pass",
+        "c = 3",
+        "d = ]",
+      ],
+      [
+        "11:1-11:6\tcan't parse line 11, quote closing parenthesis space apostrophe right"
+          + " bracket apostrophe space does not match opening parenthesis space apostrophe left"
+          + " paren apostrophe space on line 5 unquote.",
+        "1:1-2:8\t1 statement left out, plus 1 broken line.",
+        "3:1-3:8\tbroken block, quote class C unquote.",
+        "4:5-4:17\tfunction m taking self.",
+        "5:9-5:14\t0 statements left out, plus 1 broken line.",
+        "6:9-6:14\there, y gets 2.",
+        "7:9-7:17\t1 statement left out.",
+        "4:5-7:17\tend function.",
+        "8:5-9:13\t2 statements left out, including function n.",
+        "3:1-9:13\tend broken.",
+        "10:1-11:6\t1 statement left out, plus 1 broken line.",
+      ],
+    )
+  )
+}
+
+test "a brief reading says a broken line in full" with scenarios {
+  with_tool(
+    () => expect_draft(
+      "4 -w -d brief -r 1",
+      [
+        "x = 1",
+        "if ready(x:",
+        "    go(a, b, c)",
+        "say(one two three four five, end)",
+        "y = [1, 2, 3]",
+      ],
+      [
+        "can't parse line 2, quote invalid syntax unquote.",
+        "1 statement left out.",
+        "broken block, quote if ready left paren x colon unquote.",
+        "go of 3 items.",
+        "end broken.",
+        "here, broken line, quote say left paren one two three four five comma space end"
+          + " right paren unquote.",
+        "y gets list 3 items.",
+      ],
+    )
+  )
+}
+
+test "a match with a broken case is broken, and so are its other cases" with scenarios {
+  with_tool(
+    () => expect_draft(
+      "5 -w -r 0",
+      [
+        "match x:",
+        "    case 1:",
+        "        a = 1",
+        "    case 2",
+        "        b = 2",
+        "c = 3",
+      ],
+      [
+        "can't parse line 4, quote expected space apostrophe colon apostrophe unquote.",
+        "broken block, quote match x colon unquote.",
+        "1 statement left out, including broken block, plus 1 broken line.",
+        "broken block, quote case 2 unquote.",
+        "here, b gets 2.",
+        "end broken, end broken.",
+        "1 statement left out.",
+      ],
+    )
+  )
+}
+
+test "only a draft is read if it doesn't parse" with scenarios {
+  with_tool(() => {
+    refused = run_command("- 1", input: "x = 1\nif x:\n")
+    expect refused.exit_code == 1 and refused.stdout == "" and refused.stderr.contains("parse")
+    expect run_command("a.py 2:5 --draft") == run_command("a.py 2:5")
+    expect run_command("bad.py 4 --draft")
+      == CommandResult { exit_code: 2, stderr: "aloud: the file has no position 4:1\n" }
+  })
+}

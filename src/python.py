@@ -6,7 +6,7 @@ import sys
 import tokenize
 import warnings
 
-from stet import Answer, Item, Parsed, Refusal, Span
+from stet import Answer, Decoded, Item, Parsed, Refusal, Span
 
 # A doubtful escape in the file is no concern of its reader, and nor is a very long number.
 warnings.simplefilter("ignore")
@@ -19,7 +19,7 @@ LITERALS = (ast.Constant, ast.MatchSingleton)
 
 
 def parse(file):
-    file = file.replace(b"\r\n", b"\n").replace(b"\r", b"\n")
+    file = with_line_feeds(file)
     try:
         tree = ast.parse(file, feature_version=(3, 11))
         text = text_of(file)
@@ -32,11 +32,24 @@ def parse(file):
     return Answer.parsed(Parsed(text, flatten(tree, text.encode())))
 
 
-def text_of(file):
+def decode(file):
+    file = with_line_feeds(file)
+    try:
+        text = text_of(file)
+    except (SyntaxError, ValueError, LookupError):
+        return None
+    return Decoded(text, text != text_of(file, stray_bytes="ignore"))
+
+
+def with_line_feeds(file):
+    return file.replace(b"\r\n", b"\n").replace(b"\r", b"\n")
+
+
+def text_of(file, stray_bytes="replace"):
     """Python's parser lets a comment have bytes that aren't UTF-8, but tokenize doesn't."""
     top = (line.decode(errors="replace").encode() for line in file.split(b"\n", 2)[:2])
     encoding, _ = tokenize.detect_encoding(top.__next__)
-    return file.decode(encoding, "replace" if encoding.startswith("utf-8") else "strict")
+    return file.decode(encoding, stray_bytes if encoding.startswith("utf-8") else "strict")
 
 
 def children_of(node):

@@ -21,6 +21,10 @@ pub data Refusal { message: Text, line: Int? }
 
 pub type Answer = parsed(Parsed) | refused(Refusal)
 
+// A file's text, as in Parsed. If it has stray bytes that aren't UTF-8, U+FFFD stands for them.
+pub data Decoded { text: Text, has_stray_bytes: Bool }
+
 pub port Python {
   parse(file: [u8]) readonly -> Answer
+  decode(file: [u8]) readonly -> Decoded?
 }

@@ -2,9 +2,32 @@
 import ./outline
 import ./reading { Passage, Request }
 import ./source { Source, Span }
-import ./syntax { File }
+import ./strings
+import ./syntax { File, Mistake }
 
 pub fn script_of(file: File, request: Request, has_positions: Bool) -> Text {
+  // It's this file's reading, and a draft's comes after the line that says it doesn't parse.
+  claim any reading_of(given, asked, with_positions) returned words {
+    (given, asked, with_positions) == (file, request, has_positions)
+      and result
+        == if file.mistake is some(mistake) {
+          mistake_line(file.source, mistake, has_positions).bytes + words
+        } else {
+          words.bytes
+        }
+  }
+
+  words = reading_of(file, request, has_positions)
+  mistake = file.mistake else return words
+  mistake_line(file.source, mistake, has_positions) + words
+}
+
+fn mistake_line(source: Source, mistake: Mistake, has_positions: Bool) -> Text {
+  message = strings.say_string(strings.codes_of(mistake.message), :full)
+  line(source, mistake.span, "can't parse line {mistake.line}, {message}", has_positions)
+}
+
+fn reading_of(file: File, request: Request, has_positions: Bool) -> Text {
   // It's the reading of this file's entries, for this request.
   claim any outline.entries_of(given) returned laid_out {
     given == file

@@ -60,6 +60,8 @@ type Word = Text where not it.has(' ')
 // A word, or a run of one character that isn't part of a word.
 type Piece = word(Word) | symbol(code: u32, count: Size)
 
+pub fn codes_of(text: Str) -> List<u32> { text.char_list().map(char => u32(Int(char))) }
+
 pub fn say_string(codes: [u32], detail: Detail) -> Text {
   claim is_string(result.parts(' '))
   claim if detail == :full { is_quoted(result.parts(' ')) }

@@ -1,5 +1,3 @@
-fn codes_of(text: Str) -> List<u32> { text.char_list().map(char => u32(Int(char))) }
-
 fn said(text: Str, detail: Detail = :full) -> Text { say_string(codes_of(text), detail) }
 
 test "at full detail, every character can be heard" {

@@ -12,7 +12,10 @@ pub data Node {
   children: List<Node>,
 }
 
-pub data File { source: Source, module: Node }
+// What Python says about a draft. `span` is the whole of that line.
+pub data Mistake { line: Int, span: Span, message: Text }
+
+pub data File { source: Source, module: Node, mistake: Mistake? = none }
 
 // Fails with a python.Refusal if the bytes aren't valid Python.
 pub fn parse(bytes: [u8]) -> File {

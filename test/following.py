@@ -5,7 +5,7 @@ import re
 
 import layout
 import listener
-from speaker import counted, say_name
+from speaker import counted, say_name, say_string
 
 SUMMARY = re.compile(r"(\d+) statements? left out(, in \d+ branch)?")
 
@@ -56,7 +56,10 @@ class Follower:
         if branches:
             expected += f", in {counted(len(outermost), 'branch', 'branches')}"
             self.blocks[-1][2] = "a branch that's left out"
-        assert phrase.words == expected + self.titles_of(outermost), phrase
+        expected += self.titles_of(outermost)
+        if broken := sum(bool(entry.broken) for entry in left_out):
+            expected += f", plus {counted(broken, 'broken line', 'broken lines')}"
+        assert phrase.words == expected, phrase
 
     def titles_of(self, entries):
         blocks = [entry for entry in entries if entry.kind and self.detail != "brief"]
@@ -66,6 +69,7 @@ class Follower:
         return f", including {', '.join(titles)}" if titles else ""
 
     def hear_entry(self, sentences):
+        """Returns the phrase that has to come next, if the entry's block is empty."""
         entry, keyword = self.left.popleft(), keyword_of(sentences[-1])
         own_phrases = [phrase for sentence in sentences for number, phrase, _ in sentence if number == 0]
         assert (own_phrases[0].start, own_phrases[-1].end) == (entry.start, entry.end), (entry, own_phrases)
@@ -73,21 +77,30 @@ class Follower:
         self.heard[entry] = sentences
 
         self.check_place(entry, keyword in listener.BRANCHES)
-        assert listener.BLOCKS.get(keyword) == entry.kind, (entry, keyword)
+        if entry.broken:
+            [[(_, _, words)]] = sentences
+            assert words == f"broken {'block' if entry.kind else 'line'}, {say_string(entry.broken, 'full')}", entry
+        else:
+            assert listener.BLOCKS.get(keyword) == entry.kind, (entry, keyword)
+            assert not re.match("broken (line|block),", sentences[-1][0][2]), entry
         if entry.kind:
             self.blocks.append([entry.kind, entry, entry])
         elif entry.is_branch:
             self.blocks[-1][2] = entry
+        return (sentences[-1][0][1].start, entry.end, "empty block") if entry.is_empty else None
 
 
 def follow(entries, phrases, cursor, detail, reach):
     """Returns the sentences of each entry that's heard."""
     chosen = layout.chosen_by(cursor, entries)
     follower = Follower(entries, layout.to_be_heard(entries, chosen, reach), detail)
-    decorators, has_just_ended = [], False
+    decorators, has_just_ended, empty_block = [], False, None
     for sentence in listener.sentences(phrases):
         keyword, phrase = keyword_of(sentence), sentence[0][1]
-        if keyword == "end":
+        if empty_block or phrase.words == "empty block":
+            assert phrase == empty_block, (phrase, empty_block)
+            empty_block = None
+        elif keyword == "end":
             assert not has_just_ended, phrase
             follower.hear_ending(phrase)
         elif SUMMARY.match(phrase.words):
@@ -95,9 +108,9 @@ def follow(entries, phrases, cursor, detail, reach):
         elif keyword == "decorator":
             decorators.append(sentence)
         else:
-            follower.hear_entry([*decorators, sentence])
+            empty_block = follower.hear_entry([*decorators, sentence])
             decorators = []
         has_just_ended = keyword == "end"
-    assert not (follower.left or decorators or has_just_ended)
+    assert not (follower.left or decorators or has_just_ended or empty_block)
     assert [phrase for phrase in phrases if phrase.words.startswith("here, ")] == [follower.heard[chosen][0][0][1]]
     return follower.heard

@@ -19,6 +19,8 @@ class Entry:
     kind: str = None  # the end word of the block that it begins
     name: str = None
     block_end: tuple = None
+    broken: str = None  # in a draft, the text of a broken line
+    is_empty: bool = False  # in a draft, whether it's a header with nothing under it
 
     def ancestors(self):
         entry = self

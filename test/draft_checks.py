@@ -1,0 +1,60 @@
+"""Runs the built program on a draft, and checks its reading."""
+import ast
+import re
+import warnings
+
+import checks
+import draft_layout
+import following
+from speaker import say_string
+
+warnings.simplefilter("ignore")
+
+
+def mistake_in(text):
+    try:
+        ast.parse(text.encode())
+    except SyntaxError as error:
+        return error
+
+
+def reading_after_mistake(text, *arguments):
+    error = mistake_in(text)
+    first, *phrases = checks.reading_of(text.encode(), *arguments, "--draft")
+    end = error.lineno, len(text.split("\n")[error.lineno - 1]) + 1
+    assert first == ((error.lineno, 1), end, f"can't parse line {error.lineno}, {say_string(error.msg, 'full')}"), first
+    return phrases
+
+
+def check_nothing_is_missing(text, phrases):
+    """Without the plain version: all but comments and what separates statements is in a phrase."""
+    left = [list(line) for line in text.split("\n")]
+    for phrase in phrases:
+        if not phrase.words.startswith("end "):
+            for line in range(phrase.start[0], phrase.end[0] + 1):
+                start = phrase.start[1] - 1 if line == phrase.start[0] else 0
+                end = phrase.end[1] - 1 if line == phrase.end[0] else len(left[line - 1])
+                left[line - 1][start:end] = " " * (end - start)
+    for line in map("".join, left):
+        assert re.fullmatch(r"[ \t\f;]*(\\|#.*)?", line), line
+
+
+def check(text, rng):
+    """Returns the full reading, less its first phrase if the text has a mistake."""
+    if not mistake_in(text):
+        phrases = checks.reading_of(text.encode(), 1, "--draft", "-d", "full")
+        assert phrases == checks.reading_of(text.encode(), 1, "-d", "full"), text
+        return phrases
+    try:
+        entries, lines = draft_layout.entries_of(text), text.split("\n")
+        phrases = reading_after_mistake(text, 1, "-d", "full")
+        following.follow(entries, phrases, (1, 1), "full", None)
+        check_nothing_is_missing(text, phrases)
+
+        line, detail, reach = rng.randrange(len(lines)), rng.choice([*checks.REACHES]), rng.choice([0, 0, 1, 3])
+        cursor = line + 1, rng.randint(0, len(lines[line])) + 1
+        shortened = reading_after_mistake(text, "%d:%d" % cursor, "-d", detail, "-r", reach)
+        following.follow(entries, shortened, cursor, detail, reach)
+    except Exception as error:
+        raise AssertionError(f"in the draft {text!r}") from error
+    return phrases

@@ -33,7 +33,7 @@ fn Scanner.scan(edit self, text: Str, span: Span) -> Line? {
   is_comment = @closer.is_empty() and line.get(start) == '#'
   @is_joined = false
 
-  var at = span.start
+  var at = start
   while at < line.size {
     if line[at] == '\\' and at + 1 == line.size {
       @is_joined = true

@@ -156,7 +156,18 @@ def check_positions(source, phrases):
             assert list(heard) == list(filter(is_name, written)), phrase
 
 
+def check_as_draft(source):
+    """--draft changes nothing, and a mistake after the code changes nothing about the code."""
+    assert reading_of(source.file, 1, "--detail", "full", "--draft") == source.full_reading
+    first, *phrases, last = reading_of(source.file + b"\n$", 1, "--detail", "full", "--draft")
+    if phrases[-1].words.startswith("end "):
+        phrases.pop()
+    assert first.words.startswith(f"can't parse line {len(source.lines) + 1}, "), first
+    assert phrases == source.full_reading and last.words == "broken line, quote dollar unquote"
+
+
 def check_full_reading(source):
+    check_as_draft(source)
     check_round_trip(source.text, source.full_reading)
     check_without_apostrophes(source.full_reading)
     needless.check(source.full_reading)

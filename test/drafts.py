@@ -1,7 +1,9 @@
 #!/usr/bin/env python3
-"""Checks readings of made-up files that are full of mistakes, from many positions."""
+"""Checks readings of made-up files that are full of mistakes, and of a file as it's being typed."""
+import pathlib
 import random
 
+import checks
 import draft_checks
 
 # Each is followed by lines that are further in, more often than not.
@@ -30,7 +32,23 @@ def made_up(rng):
     return "\n".join(lines) + rng.choice(["", "\n"])
 
 
+def check_typing(text, rng, count):
+    """Leaves off the end of a line. What's unbroken on the other lines has to keep its words."""
+    words_at = {}
+    for phrase in checks.reading_of(text.encode(), 1, "-d", "full"):
+        words_at.setdefault(phrase[:2], set()).add(phrase.words.removeprefix("here, "))
+    for _ in range(count):
+        lines = text.split("\n")
+        at = rng.randrange(len(lines))
+        lines[at] = lines[at][: rng.randint(0, len(lines[at]))]
+        for start, end, words in draft_checks.check("\n".join(lines), rng):
+            words = words.removeprefix("here, ")
+            if not start[0] <= at + 1 <= end[0] and not words.startswith(("broken ", "end ", "empty block")):
+                assert words in words_at.get((start, end), {words}), (at, lines[at], words)
+
+
 if __name__ == "__main__":
     rng = random.Random(1)
     for _ in range(200):
         draft_checks.check(made_up(rng), rng)
+    check_typing((pathlib.Path(__file__).parent / "awkward.txt").read_text(), rng, 60)

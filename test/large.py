@@ -1,5 +1,7 @@
 #!/usr/bin/env python3
 """Reads very long and very deep files, none of which may crash the program or take it for ever."""
+import time
+
 import checks
 
 
@@ -32,3 +34,19 @@ assert times_heard("lambda", "lambda: " * 1400 + "a") == 1400
 assert times_heard("otherwise", "a if b else " * 1400 + "c") == 1400
 assert times_heard("else", "if a: b\n" + "elif a: b\n" * 1400) == 1400
 assert times_heard("of", "f(a + " * 190 + "b" + ")" * 190) == 190
+
+
+def broken_lines_in(text):
+    started = time.monotonic()
+    words = words_of(text, 1, "--draft", "--detail", "full")
+    assert time.monotonic() - started < 20, text[:50]
+    return sum(each.removeprefix("here, ").startswith("broken ") for each in words)
+
+
+# Drafts of 10,000 lines. Each takes a second or so, unless every line has the rest looked at again.
+for line in "(", "value = compute(alpha, beta, gamma,", "if compute(alpha, beta:", "alpha) + compute(beta,", "a = 'b", "@a":
+    assert broken_lines_in(f"{line}\n" * 10_000) == 10_000
+assert broken_lines_in("value = compute(alpha, beta,\n" * 5000 + "a b)\n" * 5000) == 10_000
+assert broken_lines_in("a b\n" + "def f(a):\n    if a:\n        return g(a.b, 1) * (2 + c)\n" * 3333) == 1
+assert broken_lines_in("a b\nif a: b\n" + "elif a: b\n" * 10_000) == 1
+assert broken_lines_in("".join(" " * depth + "f(:\n" for depth in range(10_000))) == 10_000

@@ -28,6 +28,19 @@ fn Scanner.is_open(self) -> Bool { @brackets > 0 or not @closer.is_empty() or @i
 
 // Moves past one line, and returns none if it's blank or a comment.
 fn Scanner.scan(edit self, text: Str, span: Span) -> Line? {
+  // Only white space is left out, or a whole line that begins with a hash.
+  claim if result is some(kept) {
+    span.start <= kept.text.start
+      and kept.text.end <= span.end
+      and every at in span.start..span.end {
+        kept.text.start <= at < kept.text.end or text[at] is ' ' | '\t' | 0x0c
+      }
+  } else {
+    every at in span.start..span.end {
+      text[at] is ' ' | '\t' | 0x0c or any hash in span.start..at + 1 { text[hash] == '#' }
+    }
+  }
+
   line = text.bytes[..span.end]
   start = line.skip(span.start, blank)
   is_comment = @closer.is_empty() and line.get(start) == '#'

@@ -11,7 +11,7 @@ import ./python { Refusal }
 import ./reading { Request }
 import ./script { script_of }
 import ./source { Position }
-import ./syntax
+import ./syntax { File }
 
 // Words Python source for a speech system, a phrase to a line, each after its place in the source.
 data Options {
@@ -35,22 +35,44 @@ Options is cli.Cli {
 
 data OutsideFile {}
 
+fn file_of(bytes: [u8], is_draft: Bool) -> File {
+  // Python is asked about the whole file, once.
+  claim syntax.parse.calls.size == 1
+  claim before syntax.parse(given) { given == bytes }
+
+  // If it can parse the file, that's what is read, draft or not.
+  claim every syntax.parse(_) returned file { succeeds and result == file and file.mistake is none }
+
+  // If it can't, only a draft is read, and that has Python's line and message.
+  claim every syntax.parse(_) failed refusal {
+    fails
+      or (is_draft
+        and result.mistake is some(mistake)
+        and mistake.line == refusal.line
+        and mistake.message == refusal.message)
+  }
+
+  if is_draft { draft.parse(bytes) } else { syntax.parse(bytes) }
+}
+
 fn script_for(bytes: [u8], options: Options) -> Text {
   // It's the reading of these bytes, from the position and at the detail that were asked for.
   claim if succeeds {
-    any syntax.parse(given) returned file {
-      given == bytes and any script_of(scripted, request, has_positions) returned script {
-        scripted == file
-          and file.source.offset_of(options.position) == request.offset
-          and request.detail == options.detail
-          and request.reach == (options.reach else options.detail.reach)
-          and has_positions != options.words_only
-          and result == script
-      }
+    any file_of(given, is_draft) returned file {
+      given == bytes
+        and is_draft == options.draft
+        and any script_of(scripted, request, has_positions) returned script {
+          scripted == file
+            and file.source.offset_of(options.position) == request.offset
+            and request.detail == options.detail
+            and request.reach == (options.reach else options.detail.reach)
+            and has_positions != options.words_only
+            and result == script
+        }
     }
   }
 
-  file = if options.draft { draft.parse(bytes) } else { syntax.parse(bytes) }
+  file = file_of(bytes, options.draft)
   offset = file.source.offset_of(options.position) else fail OutsideFile {}
   reach = options.reach else options.detail.reach
   request = Request { offset, detail: options.detail, reach }

@@ -23,6 +23,17 @@ pub fn script_of(file: File, request: Request, has_positions: Bool) -> Text {
 }
 
 fn mistake_line(source: Source, mistake: Mistake, has_positions: Bool) -> Text {
+  // It gives the line's number, and all of Python's message.
+  claim any line(_, span, words, _) returned said {
+    result == said
+      and span == mistake.span
+      and words
+        == "can't parse line ".bytes
+          + signed_decimal(mistake.line)
+          + ", "
+          + strings.say_string(strings.codes_of(mistake.message), :full)
+  }
+
   message = strings.say_string(strings.codes_of(mistake.message), :full)
   line(source, mistake.span, "can't parse line {mistake.line}, {message}", has_positions)
 }

@@ -1,7 +1,7 @@
 # Notes
 
 ## Open questions
-None.
+- Should a comment end a block that goes on after it? The ticket ends each open block whose first header is indented as far as the comment. But take a comment that's level with the `else` below it, or at the margin in the middle of a function. "End if" or "end function" there would put the code that follows in the wrong block, against rule 6. So for now such a block stays open, and the comment is heard inside it.
 
 ## Rules that must always hold
 1. At normal and full detail, two expressions that are grouped differently never sound the same, whatever their names and strings are, and even when they're split into parts.
@@ -16,12 +16,15 @@ None.
 10. In a draft, no code goes missing. Every statement and every broken line is either heard or counted, exactly once.
 11. A mistake is never hidden or repaired. I'm always told that the file doesn't parse, and a broken line that I hear is said character for character, never as working code.
 12. A file that Python can parse is read the same with `--draft` as without.
+13. If my cursor's line has a comment, I hear it exactly once.
+14. A `#` inside a string is never taken for a comment.
+15. If my cursor's line has no comment, no comment adds a phrase to the reading or moves an end word.
 
 ## Other rules
 - A statement is whatever Python's ast module calls one, at any depth. So an `elif` counts, and an `else`, `except`, `finally`, `case` or decorator doesn't.
 - A group is needed wherever Python needs parentheses, as in `await (await x)`, and each bracket has its own end word, as in "end group end call". An expression in an f-string is grouped as it would be in a call, and `with a as *b` gets a group too.
 - The end of several blocks names only the outermost kind, once for each open block of that kind.
-- Comments aren't read, since Python's tree doesn't have them. A docstring is a statement like any other.
+- A docstring is a statement like any other.
 - Without `--draft`, a file that Python 3.11 can't parse gets no reading, even if the mistake is far from the cursor. Its encoding is worked out as for an import, so a comment in a UTF-8 file may have stray bytes.
 - The cursor chooses a statement or a header, and not a piece of one. Between statements it chooses the next, in a comment beside one it chooses that one, and after them all it chooses the last. A position that's more than one column past the end of its line is refused.
 - Reach is counted from the first and last lines of the cursor's statement. A statement that has a line within reach is read whole.
@@ -39,6 +42,15 @@ None.
 - At brief detail, a run of more than five items is counted even if it has no spoken bracket. An item is whatever the commas separate, so the `/` and a bare `*` among parameters are items.
 - A character in a string or a name is said by its decimal code, as in "character 27", if it has no name here and isn't a visible letter, a digit or a mark on a letter.
 - A file with no statements is read as "no statements".
+
+### The comment on the cursor's line
+- It gets one phrase, whatever the column, detail and reach: "comment, " and the text after its first `#`, trimmed of spaces and tabs and said as a string at the chosen detail. Its range runs from that `#` to the end of the line, less any spaces and tabs there. It's never "here", and no summary counts it.
+- A `#!` line, an encoding line and a bare `#` are comments too.
+- A stray byte in it is "character 65533", and so is the start of a UTF-8 character that's cut short, however many bytes that has.
+- It comes after all that's said for the statements and headers that begin before it, including their parts and "empty block", and before the rest, or before "no statements". A header begins at its first decorator, so a comment among decorators follows the `def` or `class`.
+- If it's beside code, or in the middle of a statement or header, it comes before any end words.
+- Otherwise an open block whose first header is indented as far as it, or further, ends just before it, unless that block has more statements or branches to come. Other blocks end after it, if code follows. Indentation is measured as Python measures it, so a tab reaches the next multiple of 8 columns.
+- In a draft, a comment on a broken line gets no phrase of its own, but a comment line between broken lines does. A string in a broken piece is taken to stop where that piece does, so a `#` after that begins a comment.
 
 ### In a draft
 - The first phrase gives the line that Python names and its message, and points to that whole line. If Python names no line, or the file can't be decoded, it's refused. A stray byte in a comment is still allowed, unless it's on a broken line, which couldn't then be said.

@@ -45,6 +45,7 @@ pub fn file_of(text: Str, has_stray_bytes: Bool = false) -> File {
   File {
     source: Source.new(text, nester.strings + nester.broken_lines),
     module: new_node("Module", Span { start: 0, end: text.size }, body),
+    comments: lines.comments_in(text, nester.broken_lines),
   }
 }
 

@@ -110,3 +110,14 @@ test "a draft's declared encoding and line ends are honored" {
   expect file.mistake?.span == Span { start: 18, end: 22 }
   expect file.module.child("body").codes == [0xe9, 32, 98]
 }
+
+fn comments(code: Str) -> List<Text> { file_of(code).comments.map(comment => comment.text) }
+
+test "a draft has the comments that aren't on its broken lines" {
+  expect comments("f(a  # b\n # c\n d e  # f\n# g\nh  # i") == ["c", "g", "i"]
+  expect comments(" '''\n# a\n'''  # b\n# c") == ["c"]
+}
+
+test "an unclosed string hides no comment after its piece" {
+  expect comments("'''a\n # b\nc  # d\ne = \"#\"") == ["d"]
+}

@@ -1,4 +1,5 @@
 // Finds Python's logical lines in a file that may not parse, and guesses where a broken one stops.
+// It also finds any file's comments, which Python's tree doesn't have.
 import ./source { Span }
 
 // Python refuses brackets that are nested deeper than this.
@@ -6,6 +7,8 @@ const most_open_brackets = 200
 
 // Python's own white space. Any other kind is a mistake, which has to be heard.
 const blank = ascii_set(" \t\u{c}")
+
+const space_or_tab = ascii_set(" \t")
 
 // A line that's neither blank nor a comment.
 pub data Line {
@@ -19,7 +22,8 @@ pub data Indent { width: Int = 0, characters: Int = 0 }
 // What's still open at the end of a line.
 type Scanner {
   brackets: Size = 0,
-  closer: Str = "",  // the quote marks that would end the string that it's in
+  closer: Str = "",       // the quote marks that would end the string that it's in
+  comment: Size? = none,  // where the comment that it's in begins
   is_joined: Bool = false,
   has_mistake: Bool = false,
 }
@@ -44,6 +48,7 @@ fn Scanner.scan(edit self, text: Str, span: Span) -> Line? {
   line = text.bytes[..span.end]
   start = line.skip(span.start, blank)
   is_comment = @closer.is_empty() and line.get(start) == '#'
+  @comment = none
   @is_joined = false
 
   var at = start
@@ -53,7 +58,11 @@ fn Scanner.scan(edit self, text: Str, span: Span) -> Line? {
       break
     }
 
-    if @closer.is_empty() and line[at] == '#' { break }
+    if @closer.is_empty() and line[at] == '#' {
+      @comment = at
+      break
+    }
+
     at += if @closer.is_empty() { @scan_code(line[at..]) } else { @scan_string(line[at..]) }
   }
 
@@ -87,8 +96,8 @@ fn Scanner.scan_string(edit self, rest: [u8]) -> Int {
   if rest.starts_with(@closer) { replace(edit @closer, "").size } else { 1 }
 }
 
-fn trimmed(line: [u8], start: Size, end: Size) -> Span {
-  last = line[start..end].find_last_where(byte => not blank.has(byte))
+fn trimmed(line: [u8], start: Size, end: Size, white_space: AsciiSet = blank) -> Span {
+  last = line[start..end].find_last_where(byte => not white_space.has(byte))
   Span { start, end: if last is some(at) { start + at + 1 } else { start } }
 }
 
@@ -143,6 +152,37 @@ fn starts_afresh(text: Str, row: Span, first: Span) -> Bool {
 }
 
 pub fn ends_in_colon(text: Str, code: Span) -> Bool { text[code.start..code.end].ends_with(":") }
+
+pub data Comment {
+  span: Span,    // from its hash, and without the spaces and tabs at its end
+  text: Text,    // what follows the hash, without the spaces and tabs around it
+  indent: Int?,  // a width, or none if it's beside code
+}
+
+// Leaves out those on a draft's broken lines, which are given in order. The other lines close every
+// string that they open, so they're scanned as one file.
+//
+// The tree's strings won't do for this, since one that's written in pieces can have comments in it.
+pub fn comments_in(text: Str, broken_lines: [Span]) -> List<Comment> {
+  var scanner = Scanner {}, comments = List<Comment>(), broken_count = 0
+  for row in rows_of(text) {
+    if broken_lines.get(broken_count) is some(broken) and broken.start < row.end {
+      broken_count += 1
+      continue
+    }
+
+    is_beside_code = scanner.scan(text, row) is not none
+    start = scanner.comment else continue
+    span = trimmed(text, start, row.end, space_or_tab)
+    comments.push(Comment {
+      span,
+      text: text[start + 1..row.end].trim_chars(space_or_tab),
+      indent: if is_beside_code { none } else { indent_at(text, row.start).width },
+    })
+  }
+
+  comments
+}
 
 // As in Python, a form feed starts the count again, and a line that's only a backslash at the
 // margin takes the indentation of the next.

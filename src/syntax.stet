@@ -1,4 +1,5 @@
 // A parsed file, as a tree with the kinds and field names that Python's ast module documents.
+import ./lines { Comment }
 import ./python { Item, Parsed, Python }
 import ./source { Source, Span }
 
@@ -15,13 +16,14 @@ pub data Node {
 // What Python says about a draft. `span` is the whole of that line.
 pub data Mistake { line: Int, span: Span, message: Text }
 
-pub data File { source: Source, module: Node, mistake: Mistake? = none }
+pub data File { source: Source, module: Node, comments: List<Comment>, mistake: Mistake? = none }
 
 // Fails with a python.Refusal if the bytes aren't valid Python.
 pub fn parse(bytes: [u8]) -> File {
   parsed = ask_python(bytes)
   source = Source.new(parsed.text, strings_in(parsed.items))
-  File { source, module: assemble(take parsed.items) }
+  comments = lines.comments_in(parsed.text, [])
+  File { source, module: assemble(take parsed.items), comments }
 }
 
 pub data Excerpt { module: Node, strings: List<Span> }

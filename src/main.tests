@@ -73,10 +73,15 @@ test "a brief reading counts what's in brackets" with scenarios {
   })
 }
 
-// Has these lines read from the top, and checks each line that's printed.
-fn expect_reading(options: Str, code: [Str], printed: [Str]) {
-  expect run_command("- 1 {options}", input: code.join("\n") + "\n")
+// Has these lines read, and checks each line that's printed.
+fn expect_printed(arguments: Str, code: [Str], printed: [Str]) {
+  expect run_command("- {arguments}", input: code.join("\n") + "\n")
     == CommandResult { stdout: printed.join("\n") + "\n" }
+}
+
+// The same, from the top.
+fn expect_reading(options: Str, code: [Str], printed: [Str]) {
+  expect_printed("1 {options}", code, printed)
 }
 
 test "a name doesn't sound like an expression" with scenarios {
@@ -253,8 +258,7 @@ test "full detail says every underscore, symbol and item" with scenarios {
 
 // Has these lines read as a draft, and checks each line that's printed.
 fn expect_draft(arguments: Str, code: [Str], printed: [Str]) {
-  expect run_command("- {arguments} --draft", input: code.join("\n") + "\n")
-    == CommandResult { stdout: printed.join("\n") + "\n" }
+  expect_printed("{arguments} --draft", code, printed)
 }
 
 test "a draft says the mistake first, and reads around each broken line" with scenarios {
@@ -461,4 +465,96 @@ test "only a draft is read if it doesn't parse" with scenarios {
     expect run_command("bad.py 4 --draft")
       == CommandResult { exit_code: 2, stderr: "aloud: the file has no position 4:1\n" }
   })
+}
+
+test "only the comment on the cursor's line is said" with scenarios {
+  with_tool(
+    () => expect_printed(
+      "2",
+      ["def fee(order):", "    rate = 0.02  # per mile", "    return rate * order  # in cents"],
+      [
+        "1:1-1:16\tfunction fee taking order.",
+        "2:5-2:16\there, rate gets 0.02.",
+        "2:18-2:28\tcomment, quote per mile unquote.",
+        "3:5-3:24\treturn rate times order.",
+      ],
+    )
+  )
+}
+
+test "a comment in the middle of a statement comes after it" with scenarios {
+  with_tool(
+    () => expect_printed(
+      "2 -d full",
+      [
+        "rates = [",
+        "    1,  #low end  ",
+        "    2,",
+        "]",
+        "print(rates)",
+      ],
+      [
+        "1:1-4:2\there, rates gets list 1 comma 2.",
+        "2:9-2:17\tcomment, quote low end unquote.",
+        "5:1-5:13\tprint of rates.",
+      ],
+    )
+  )
+}
+
+test "a line of a string isn't a comment" with scenarios {
+  with_tool(
+    () => expect_printed(
+      "3 -w",
+      [`a = "#1"  # first`, `b = """`, "# two", `"""`],
+      [
+        "a gets quote hash 1 unquote.",
+        "here, b gets quote newline hash space two newline unquote.",
+      ],
+    )
+  )
+}
+
+test "a comment in an empty block comes before its end" with scenarios {
+  with_tool(
+    () => expect_printed(
+      "3 --draft -w",
+      [
+        "x = (  # open",
+        "def f():",
+        "    # to do",
+        "y = 1",
+      ],
+      [
+        "can't parse line 1, quote apostrophe left paren apostrophe space was never "
+          + "closed unquote.",
+        "broken line, quote x space equals space left paren space repeated 2 hash space "
+          + "open unquote.",
+        "function f.",
+        "empty block.",
+        "comment, quote to do unquote.",
+        "end function.",
+        "here, y gets 1.",
+      ],
+    )
+  )
+}
+
+test "a broken line's comment gets no second phrase" with scenarios {
+  with_tool(
+    () => expect_printed(
+      "1 --draft -w",
+      [
+        "x = (  # open",
+        "y = 1",
+      ],
+      [
+        "can't parse line 1, quote apostrophe left paren apostrophe space was never "
+          + "closed unquote.",
+        "here, broken line, quote x space equals space left paren space repeated 2 hash "
+          + "space open unquote.",
+        "y gets 1.",
+      ],
+    )
+  )
 }

@@ -1,4 +1,5 @@
-// Decides which entries of a file a listener wants to hear, given where their cursor is.
+// Decides which entries and which comment a listener wants to hear, given where their cursor is.
+import ./lines { Comment }
 import ./outline { Entry }
 import ./source { Source, Span }
 
@@ -23,6 +24,11 @@ pub fn focus_of(source: Source, entries: [Entry], offset: Size) -> Size {
   } else {
     next
   }
+}
+
+pub fn comment_on_line(source: Source, comments: [Comment], offset: Size) -> Comment? {
+  line = source.line_of(offset)
+  comments.first_where(comment => source.line_of(comment.span.start) == line)
 }
 
 // Marks each entry that has a line within `reach` lines of the focus. With no reach, all are near.

@@ -5,6 +5,7 @@ import ./blocks { Ending, OpenBlock }
 import ./detail { Detail }
 import ./gist
 import ./grouping
+import ./lines { Comment }
 import ./listener { Links, Shape, blank, blank_links, shape_of }
 import ./nearness
 import ./nesting { encloses }
@@ -20,22 +21,29 @@ import ./wording
 
 pub data Phrase { span: Span, words: Text }
 
-// What's said for one entry or one summary, after the end of any blocks that it isn't in.
-pub data Passage { stretch: Stretch, ending: Ending?, phrases: List<Phrase> }
+// What's said for a comment.
+pub data Aside { phrase: Phrase }
+
+// What's said for one entry or one summary. Its phrases come after any comment that's just before
+// it, and then the end of any blocks that it isn't in.
+pub data Passage { stretch: Stretch, aside: Aside?, ending: Ending?, phrases: List<Phrase> }
+
+// `last_aside` is for a comment that no entry follows.
+pub data Reading { passages: List<Passage>, last_aside: Aside? }
 
 pub data Request { offset: Size, detail: Detail, reach: Int? }
 
-pub fn read(source: Source, entries: [Entry], request: Request) -> List<Passage> {
+pub fn read(source: Source, entries: [Entry], comment: Comment?, request: Request) -> Reading {
   require not entries.is_empty()
   proved require nesting.is_nested(entries)
   spec cursor = nearness.focus_of(source, entries, request.offset)
 
   // Each entry is in exactly one passage, in order.
-  claim summaries.covers(result.map(passage => passage.stretch), entries.size)
+  claim summaries.covers(result.passages.map(passage => passage.stretch), entries.size)
 
   // A passage says one entry, or begins with the exact number of statements that it leaves out
   // and ends with the exact number of any broken lines.
-  claim every passage in result {
+  claim every passage in result.passages {
     if passage.stretch.is_heard {
       passage.stretch.to == passage.stretch.from + 1
         and passage.phrases == phrases_of_entry(
@@ -49,7 +57,7 @@ pub fn read(source: Source, entries: [Entry], request: Request) -> List<Passage>
   }
 
   // It never leaves out the cursor's entry, a header around that, or an entry that's within reach.
-  claim every passage in result {
+  claim every passage in result.passages {
     every at in passage.stretch.from..passage.stretch.to {
       if at == cursor
           or encloses(entries, at, cursor)
@@ -60,7 +68,7 @@ pub fn read(source: Source, entries: [Entry], request: Request) -> List<Passage>
   }
 
   // A listener who keeps track of headers and end words knows which block each passage is in.
-  claim open_blocks(result, entries) is not none
+  claim open_blocks(result.passages, entries) is not none
 
   focus = nearness.focus_of(source, entries, request.offset)
   is_near = nearness.near_entries(source, entries, focus, request.reach)
@@ -72,7 +80,7 @@ pub fn read(source: Source, entries: [Entry], request: Request) -> List<Passage>
   }
 
   stretches = summaries.stretches_of(entries, is_heard)
-  var passages = List<Passage>(), open = List<Block>()
+  var passages = List<Passage>(), open = List<Block>(), unsaid = comment
   for at, stretch in stretches {
     invariant passages.map(passage => passage.stretch) == stretches[..at]
     invariant open_blocks(passages, entries) is some(believed)
@@ -86,6 +94,12 @@ pub fn read(source: Source, entries: [Entry], request: Request) -> List<Passage>
 
     entry = entries[stretch.from]
     spec believed = open_blocks(passages, entries) else []
+    var aside: Aside? = none
+    if unsaid is some(due) and due.span.start < entry.span().start {
+      aside = Aside { phrase: comment_phrase(due, request.detail) }
+      unsaid = none
+    }
+
     spec was_open = open
     ending = blocks.end_blocks(edit open, entry)
     proof blocks.ending_is_understood(believed, was_open, ending, blocks.blocks_kept(entry))
@@ -98,10 +112,16 @@ pub fn read(source: Source, entries: [Entry], request: Request) -> List<Passage>
       [summary_phrase(entries[stretch.from..stretch.to], request.detail)]
     }
 
-    passages.push(Passage { stretch, ending, phrases })
+    passages.push(Passage { stretch, aside, ending, phrases })
   }
 
-  passages
+  last = unsaid else return Reading { passages, last_aside: none }
+  Reading { passages, last_aside: Aside { phrase: comment_phrase(last, request.detail) } }
+}
+
+pub fn comment_phrase(comment: Comment, detail: Detail) -> Phrase {
+  text = strings.say_string(strings.codes_of(comment.text), detail)
+  Phrase { span: comment.span, words: "comment, {text}" }
 }
 
 spec fn is_summary(passage: Passage, entries: [Entry]) -> Bool {

@@ -43,7 +43,11 @@ test "the cursor chooses a statement" {
   expect focus(code, 7, 1) == "d called"
 }
 
-test "a file with no statements says so" { expect heard(each("", "# note\n")) == ["no statements"] }
+test "a file with no statements says so" {
+  expect heard(each("", "\n# note\n")) == ["no statements"]
+  expect heard("# note\n") == [note, "no statements"]
+  expect heard("#") == ["comment, quote unquote", "no statements"]
+}
 
 test "distant statements are counted at every depth, and their blocks are named" {
   code = "import a\ndef f():\n if b: c\nclass C:\n def g():\n  d\n  e\n  h\n def i(): j\nk"
@@ -121,4 +125,34 @@ test "a summary ends with its number of broken lines" {
   ]
   expect draft_heard(code, 2, :brief, 0).last()
     == "5:1-7:3\t1 statement left out, plus 2 broken lines"
+}
+
+const note = "comment, quote note unquote"
+
+test "a comment follows all the statements on its line, whatever the column" {
+  expect heard("if a: b; c  # note\nd", 1, each(1..20), reach: 0).last_items(3)
+    == [note, "end if", "1 statement left out"]
+}
+
+test "a comment comes before the first statement, and isn't counted" {
+  expect heard("# note\na\n# other\nb", reach: 0) == [note, "here, a", "1 statement left out"]
+}
+
+test "a comment among decorators follows their header" {
+  expect heard("@a  # note\n# note\nclass B: c", each(1, 2))
+    == ["here, decorator a", "class B", note, "c"]
+}
+
+test "a comment follows its statement's parts" {
+  words = heard("x = f(a+b+c) + g(a+b+c) + d  # note")
+  expect words.size == 3 and words[1].starts_with("where part 1") and words[2] == note
+}
+
+test "a stray byte in a comment is said by the code that stands for it" {
+  file = draft.parse(concat(["# Jos", [0xe9], each("\na", "\na b")]))
+  expect script.script_of(
+    file,
+    Request { offset: 0, detail: :brief, reach: 0 },
+    has_positions: true,
+  ).contains("1:1-1:7\tcomment, quote Jos character 65533 unquote.\n")
 }

@@ -1,6 +1,7 @@
 // Writes out a file's reading, a line for each phrase.
+import ./nearness
 import ./outline
-import ./reading { Passage, Request }
+import ./reading { Aside, Passage, Reading, Request }
 import ./source { Source, Span }
 import ./strings
 import ./syntax { File, Mistake }
@@ -39,44 +40,52 @@ fn mistake_line(source: Source, mistake: Mistake, has_positions: Bool) -> Text {
 }
 
 fn reading_of(file: File, request: Request, has_positions: Bool) -> Text {
-  // It's the reading of this file's entries, for this request.
+  // It's the reading of this file's entries and the comment on the cursor's line, for this request.
   claim any outline.entries_of(given) returned laid_out {
     given == file
-      and (laid_out.is_empty() or any reading.read(source, read_out, asked) returned passages {
+      and (laid_out.is_empty() or any reading.read(source, read_out, chosen, asked) returned whole {
         (source, read_out, asked) == (file.source, laid_out, request)
-          and result == written(source, passages, has_positions)
+          and chosen == nearness.comment_on_line(file.source, file.comments, request.offset)
+          and result == written(source, whole, has_positions)
       })
   }
 
   entries = outline.entries_of(file)
+  comment = nearness.comment_on_line(file.source, file.comments, request.offset)
   if entries.is_empty() {
-    return line(file.source, file.module.span, "no statements", has_positions)
+    aside = comment.map(only => Aside { phrase: reading.comment_phrase(only, request.detail) })
+    return aside_lines(file.source, aside, has_positions)
+      + line(file.source, file.module.span, "no statements", has_positions)
   }
 
-  written(file.source, reading.read(file.source, entries, request), has_positions)
+  written(file.source, reading.read(file.source, entries, comment, request), has_positions)
 }
 
-fn written(source: Source, passages: [Passage], has_positions: Bool) -> Text {
-  // It has each passage once, in order, and nothing else.
-  claim result == passages.flat_map(passage => lines_of(source, passage, has_positions).bytes)
+fn written(source: Source, whole: Reading, has_positions: Bool) -> Text {
+  // It has each passage once, in order, then any comment that's after them all, and nothing else.
+  claim result
+    == whole.passages.flat_map(passage => lines_of(source, passage, has_positions).bytes)
+      + aside_lines(source, whole.last_aside, has_positions)
 
   var script = ""
-  for passage in passages { script.add(lines_of(source, passage, has_positions)) }
+  for passage in whole.passages { script.add(lines_of(source, passage, has_positions)) }
+  script.add(aside_lines(source, whole.last_aside, has_positions))
   script
 }
 
 fn lines_of(source: Source, passage: Passage, has_positions: Bool) -> Text {
   claim result
-    == (if passage.ending is some(ending) {
-      line(source, ending.span, ending.words(), has_positions).bytes
-    } else {
-      []
-    })
+    == aside_lines(source, passage.aside, has_positions).bytes
+      + (if passage.ending is some(ending) {
+        line(source, ending.span, ending.words(), has_positions).bytes
+      } else {
+        []
+      })
       + passage.phrases.flat_map(
         phrase => line(source, phrase.span, phrase.words, has_positions).bytes
       )
 
-  var lines = ""
+  var lines = aside_lines(source, passage.aside, has_positions)
   if passage.ending is some(ending) {
     lines.add(line(source, ending.span, ending.words(), has_positions))
   }
@@ -86,6 +95,11 @@ fn lines_of(source: Source, passage: Passage, has_positions: Bool) -> Text {
   }
 
   lines
+}
+
+fn aside_lines(source: Source, aside: Aside?, has_positions: Bool) -> Text {
+  said = aside else return ""
+  line(source, said.phrase.span, said.phrase.words, has_positions)
 }
 
 // The full stop makes a speech system pause.

@@ -26,12 +26,26 @@ spec fn end_words(word: [u8], count: Int) -> [u8] {
   if count <= 1 { "end ".bytes + word } else { end_words(word, count - 1) + ", end " + word }
 }
 
-// Ends the open blocks that `next` isn't in.
-pub fn end_blocks(edit open: List<Block>, next: Entry) -> Ending? {
-  claim open == (old open)[..blocks_kept(next)]
-  claim ends_all_after(result, old open, blocks_kept(next))
+// How many of the open blocks an entry is in, or continues.
+pub fn kept_for_entry(entry: Entry) -> Size {
+  claim result == blocks_kept(entry)
 
-  ended = open.split_off(if next.role.is_branch { next.depth + 1 } else { next.depth })
+  if entry.role.is_branch { entry.depth + 1 } else { entry.depth }
+}
+
+// The same for a comment with this indentation. The first `needed` go on after the comment, so they
+// stay open wherever it stands. Otherwise the code after it would be heard in the wrong block.
+pub fn kept_for_comment(open: [Block], indent: Int, needed: Size) -> Size {
+  others = open[needed..]
+  needed + (others.find_where(block => block.indent >= indent) else others.size)
+}
+
+// Ends all but the first `kept` of the open blocks.
+pub fn end_blocks(edit open: List<Block>, kept: Size) -> Ending? {
+  claim open == (old open)[..kept]
+  claim ends_all_after(result, old open, kept)
+
+  ended = open.split_off(kept)
   outermost = try ended.first()
   count = ended.count(block => block.word == outermost.word)
   Ending { word: outermost.word, count, span: outermost.span }

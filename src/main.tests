@@ -558,3 +558,73 @@ test "a broken line's comment gets no second phrase" with scenarios {
     )
   )
 }
+
+test "a block ends before a comment that's level with its header" with scenarios {
+  with_tool(
+    () => expect_printed(
+      "4",
+      [
+        "def fee(order):",
+        "    if order.free:",
+        "        return 0",
+        "    # Round up, never down.",
+        "    return ceil(order)",
+      ],
+      [
+        "1:1-1:16\tfunction fee taking order.",
+        "2:5-2:19\tif order dot free.",
+        "3:9-3:17\treturn 0.",
+        "2:5-3:17\tend if.",
+        "4:5-4:28\tcomment, quote Round up never down unquote.",
+        "5:5-5:23\there, return ceil of order.",
+      ],
+    )
+  )
+}
+
+test "a comment can come between the ends of two blocks" with scenarios {
+  with_tool(
+    () => expect_printed(
+      "4:7",
+      [
+        "for x in xs:",
+        "    if x:",
+        "        use(x)",
+        "    # TODO: log it",
+        "done()",
+      ],
+      [
+        "1:1-1:13\tfor each x from xs.",
+        "2:5-2:10\tif x.",
+        "3:9-3:15\tuse of x.",
+        "2:5-3:15\tend if.",
+        "4:5-4:19\tcomment, quote TODO colon space log it unquote.",
+        "1:1-3:15\tend for.",
+        "5:1-5:7\there, done called.",
+      ],
+    )
+  )
+}
+
+test "a comment after all the code is cut as a string is" with scenarios {
+  with_tool(
+    () => expect_printed(
+      "5 -d brief -w",
+      [
+        "import os",
+        "def f():",
+        "    a = 1",
+        "    return a",
+        "# Call this once, before any thread starts.",
+      ],
+      [
+        "1 statement left out.",
+        "function f.",
+        "1 statement left out.",
+        "here, return a.",
+        "end function.",
+        "comment, quote Call this once before unquote with 3 more words.",
+      ],
+    )
+  )
+}

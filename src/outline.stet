@@ -18,8 +18,9 @@ pub table Role | is_statement: Bool | is_branch: Bool {
   broken       | false              | false
 }
 
-// A compound statement, from its first header to the end of its last block.
-pub data Block { word: Text, name: Text?, span: Span }
+// A compound statement, from its first header to the end of its last block. `indent` is the width
+// of that header's indentation.
+pub data Block { word: Text, name: Text?, span: Span, indent: Int }
 
 pub data Entry {
   role: Role,
@@ -62,7 +63,8 @@ fn add_block(source: Source, nodes: [Node], place: Place, edit entries: List<Ent
 
     terms = decorators(source, node) + [first_header(source, node)]
     span = terms[0].span.through(node.span)
-    opens = Block { word, name: node.optional("name")?.text, span }
+    indent = source.indent_of(span.start)
+    opens = Block { word, name: node.optional("name")?.text, span, indent }
     first = Place { depth, parent: entries.size }
     body = node.list("body")
     entries.push(Entry { role, depth, parent, terms, opens, has_empty_block: is_empty_block(body) })

@@ -21,8 +21,8 @@ import ./wording
 
 pub data Phrase { span: Span, words: Text }
 
-// What's said for a comment.
-pub data Aside { phrase: Phrase }
+// What's said for a comment, after the end of any blocks that it isn't in.
+pub data Aside { ending: Ending?, phrase: Phrase }
 
 // What's said for one entry or one summary. Its phrases come after any comment that's just before
 // it, and then the end of any blocks that it isn't in.
@@ -93,15 +93,16 @@ pub fn read(source: Source, entries: [Entry], comment: Comment?, request: Reques
       )
 
     entry = entries[stretch.from]
+    kept = blocks.kept_for_entry(entry)
     spec believed = open_blocks(passages, entries) else []
     var aside: Aside? = none
     if unsaid is some(due) and due.span.start < entry.span().start {
-      aside = Aside { phrase: comment_phrase(due, request.detail) }
+      aside = aside_of(due, entries, edit open, kept, request.detail)
       unsaid = none
     }
 
     spec was_open = open
-    ending = blocks.end_blocks(edit open, entry)
+    ending = blocks.end_blocks(edit open, kept)
     proof blocks.ending_is_understood(believed, was_open, ending, blocks.blocks_kept(entry))
     proof blocks.keeps_track(believed, entries, is_heard, stretch.from, stretch.to)
     if stretch.is_heard and entry.opens is some(block) { open.push(block) }
@@ -116,7 +117,25 @@ pub fn read(source: Source, entries: [Entry], comment: Comment?, request: Reques
   }
 
   last = unsaid else return Reading { passages, last_aside: none }
-  Reading { passages, last_aside: Aside { phrase: comment_phrase(last, request.detail) } }
+  Reading { passages, last_aside: aside_of(last, entries, edit open, 0, request.detail) }
+}
+
+// The entry after the comment needs the first `needed` of the open blocks.
+fn aside_of(
+  comment: Comment,
+  entries: [Entry],
+  edit open: List<Block>,
+  needed: Size,
+  detail: Detail,
+) -> Aside {
+  is_in_entry = entries.any(entry => entry.span().start < comment.span.start < entry.span().end)
+  kept = if comment.indent is some(indent) and not is_in_entry {
+    blocks.kept_for_comment(open, indent, needed)
+  } else {
+    open.size
+  }
+
+  Aside { ending: blocks.end_blocks(edit open, kept), phrase: comment_phrase(comment, detail) }
 }
 
 pub fn comment_phrase(comment: Comment, detail: Detail) -> Phrase {

@@ -156,3 +156,35 @@ test "a stray byte in a comment is said by the code that stands for it" {
     has_positions: true,
   ).contains("1:1-1:7\tcomment, quote Jos character 65533 unquote.\n")
 }
+
+test "the endings on each side of a comment count their own blocks" {
+  expect heard("if a:\n if b:\n  if c:\n   if d: e\n  # note\nf", 5).last_items(4)
+    == ["end if, end if", note, "end if, end if", "here, f"]
+}
+
+test "a comment doesn't end a block that goes on after it" {
+  expect heard("if a:\n if b: c\n # note\n else: d", 3)
+    == ["if a", "if b", "c", note, "here, else", "d"]
+  expect heard("def f():\n if a: b\n# note\n c", 3)
+    == ["function f", "if a", "b", "end if", note, "here, c"]
+  expect heard("match a:\n# note\n case 1: b", 2) == ["match a", note, "here, case 1", "b"]
+}
+
+test "a comment in a statement ends no block, however it's indented" {
+  expect heard("if a:\n b(\n# note\n )\nc", 3) == ["if a", "here, b called", note, "end if", "c"]
+}
+
+test "no block ends after a comment that's last" {
+  expect heard("if a:\n while b: c\n # note", 3).last_items(2) == ["end while", note]
+}
+
+test "a comment doesn't open a block that's left out" {
+  expect heard("def f():\n a\n # note\nb", 3, reach: 0)
+    == ["2 statements left out, including function f", note, "here, b"]
+}
+
+test "a comment's indentation and a header's are measured as Python's is" {
+  code = each("if a:\n\twhile b: c\n\n        # note", "if a:\n  \\\nwhile b: c\n  # note")
+  expect heard(code, 4).last_items(2) == ["end while", note]
+  expect heard("if a:\n  while b: c\n\t# note", 3).last_items(2) == ["here, c", note]
+}

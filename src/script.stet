@@ -1,4 +1,5 @@
 // Writes out a file's reading, a line for each phrase.
+import ./blocks { Ending }
 import ./nearness
 import ./outline
 import ./reading { Aside, Passage, Reading, Request }
@@ -53,7 +54,11 @@ fn reading_of(file: File, request: Request, has_positions: Bool) -> Text {
   entries = outline.entries_of(file)
   comment = nearness.comment_on_line(file.source, file.comments, request.offset)
   if entries.is_empty() {
-    aside = comment.map(only => Aside { phrase: reading.comment_phrase(only, request.detail) })
+    aside = comment.map(only => Aside {
+      ending: none,
+      phrase: reading.comment_phrase(only, request.detail),
+    })
+
     return aside_lines(file.source, aside, has_positions)
       + line(file.source, file.module.span, "no statements", has_positions)
   }
@@ -76,20 +81,13 @@ fn written(source: Source, whole: Reading, has_positions: Bool) -> Text {
 fn lines_of(source: Source, passage: Passage, has_positions: Bool) -> Text {
   claim result
     == aside_lines(source, passage.aside, has_positions).bytes
-      + (if passage.ending is some(ending) {
-        line(source, ending.span, ending.words(), has_positions).bytes
-      } else {
-        []
-      })
+      + ending_line(source, passage.ending, has_positions)
       + passage.phrases.flat_map(
         phrase => line(source, phrase.span, phrase.words, has_positions).bytes
       )
 
   var lines = aside_lines(source, passage.aside, has_positions)
-  if passage.ending is some(ending) {
-    lines.add(line(source, ending.span, ending.words(), has_positions))
-  }
-
+  lines.add(ending_line(source, passage.ending, has_positions))
   for phrase in passage.phrases {
     lines.add(line(source, phrase.span, phrase.words, has_positions))
   }
@@ -99,7 +97,20 @@ fn lines_of(source: Source, passage: Passage, has_positions: Bool) -> Text {
 
 fn aside_lines(source: Source, aside: Aside?, has_positions: Bool) -> Text {
   said = aside else return ""
-  line(source, said.phrase.span, said.phrase.words, has_positions)
+  ending_line(source, said.ending, has_positions)
+    + line(source, said.phrase.span, said.phrase.words, has_positions)
+}
+
+fn ending_line(source: Source, ending: Ending?, has_positions: Bool) -> Text {
+  claim result
+    == if ending is some(said) {
+      line(source, said.span, said.words(), has_positions).bytes
+    } else {
+      []
+    }
+
+  said = ending else return ""
+  line(source, said.span, said.words(), has_positions)
 }
 
 // The full stop makes a speech system pause.

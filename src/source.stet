@@ -1,4 +1,5 @@
 // The text of a file, and places in it.
+import ./lines
 
 // Offsets in bytes. `end` is just past the last byte.
 pub data Span { start: Size, end: Size } where start <= end
@@ -22,6 +23,7 @@ pub Position is FromText {
 }
 
 pub type Source {
+  text: Text,
   // The file with its strings and comments blotted out, so that a search finds only real syntax.
   code: List<u8>,
   line_starts: List<Size>,
@@ -44,7 +46,7 @@ pub fn Source.new(text: Str, strings: [Span]) -> Source {
     if (byte & 0xc0) == 0x80 { continuations.push(offset) }
   }
 
-  Source { code: blotted(text, strings), line_starts, continuations }
+  Source { text, code: blotted(text, strings), line_starts, continuations }
 }
 
 // Turns each string into quote marks, and each comment or joining backslash into spaces.
@@ -94,6 +96,18 @@ pub fn Source.offset_of(self, position: Position) -> Size? {
 
 fn Source.is_inside_character(self, offset: Size) -> Bool {
   @characters_before(offset + 1) == @characters_before(offset)
+}
+
+// How far a header that begins at this offset is indented. Python measures that from any lines just
+// above it that are only a joining backslash.
+pub fn Source.indent_of(self, header: Size) -> Int {
+  var row = @line_of(header) - 1
+  while row > 0 and @is_only_backslash(@line_starts[row - 1], @line_starts[row]) { row -= 1 }
+  lines.indent_at(@text, @line_starts[row]).width
+}
+
+fn Source.is_only_backslash(self, start: Size, end: Size) -> Bool {
+  @text[start..end].trim() == `\` and @code[start..end].all(byte => is_blank(byte))
 }
 
 // Finds a piece of syntax that Python's tree implies but gives no position for, such as an `else`.

@@ -43,9 +43,10 @@ def clause(rng, header, depth):
         yield from block(rng, depth + 1)
 
 
-rng = random.Random(1)
-for _ in range(30):
-    source = checks.Source("\n".join([*block(rng, 0), *block(rng, 0)]).encode())
-    checks.check_full_reading(source)
-    for _ in range(4):
-        checks.check_shortened_reading(source, rng)
+if __name__ == "__main__":
+    rng = random.Random(1)
+    for _ in range(30):
+        source = checks.Source("\n".join([*block(rng, 0), *block(rng, 0)]).encode())
+        checks.check_full_reading(source)
+        for _ in range(4):
+            checks.check_shortened_reading(source, rng)

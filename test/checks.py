@@ -17,6 +17,7 @@ import layout
 import listener
 import needless
 import phrasing
+from comment_layout import comment_at
 from phrasing import is_name
 from speaker import INVISIBLE
 
@@ -96,7 +97,9 @@ class Source:
         self.file = file
         self.text = text = importlib.util.decode_source(file)
         self.lines = text.split("\n")
-        tokens = tokenize.generate_tokens(io.StringIO(text).readline)
+        tokens = [*tokenize.generate_tokens(io.StringIO(text).readline)]
+        hashes = [each.start for each in tokens if each.type == tokenize.COMMENT]
+        self.comments = {line: comment_at(line, self.lines[line - 1], at) for line, at in hashes}
         self.tokens = [each for each in tokens if each.string.strip() and each.type != tokenize.COMMENT]
         self.starts = [(each.start[0], each.start[1] + 1) for each in self.tokens]
         self.edges = {*self.starts, *((each.end[0], each.end[1] + 1) for each in self.tokens)}
@@ -109,7 +112,7 @@ class Source:
         # Python 3.11's tokenize module can't read some rare names that its parser can.
         self.has_good_tokens = not any(each.type == tokenize.ERRORTOKEN for each in self.tokens)
         self.full_reading = reading_of(file, 1, "--detail", "full")
-        self.in_full = following.follow(self.entries, self.full_reading, (1, 1), "full", None)
+        self.in_full = following.follow(self.entries, self.comments, self.full_reading, (1, 1), "full", None)
 
     def position(self, line, offset):
         return line, len(self.lines[line - 1].encode()[:offset].decode()) + 1
@@ -168,18 +171,19 @@ def check_as_draft(source):
 
 def check_full_reading(source):
     check_as_draft(source)
-    check_round_trip(source.text, source.full_reading)
-    check_without_apostrophes(source.full_reading)
-    needless.check(source.full_reading)
+    code = [phrase for phrase in source.full_reading if not phrase.words.startswith("comment, ")]
+    check_round_trip(source.text, code)
+    check_without_apostrophes(code)
+    needless.check(code)
     phrasing.check(source, source.in_full, "full")
     if source.has_good_tokens:
-        check_positions(source, source.full_reading)
+        check_positions(source, code)
 
 
 def checked_reading(source, cursor, detail, reach):
     """With no reach, the level of detail has its own."""
     phrases = reading_of(source.file, "%d:%d" % cursor, "--detail", detail, *([] if reach is None else ["--reach", reach]))
-    heard = following.follow(source.entries, phrases, cursor, detail, REACHES[detail] if reach is None else reach)
+    heard = following.follow(source.entries, source.comments, phrases, cursor, detail, REACHES[detail] if reach is None else reach)
     phrasing.check(source, heard, detail)
     return phrases
 
@@ -192,12 +196,15 @@ def check_whole_readings(source):
 
 
 def check_shortened_reading(source, rng):
-    """Tries one reading from the start of a statement, and one from anywhere at all."""
+    """Tries one reading from the start of a statement, one from anywhere at all, and one from a
+    line with a hash."""
     cursor = rng.choice(source.statements)
     check_counts(source, cursor, checked_reading(source, cursor, rng.choice([*REACHES]), rng.choice([0, 1, 5, 40])))
     line = rng.randrange(len(source.lines))
     cursor = line + 1, rng.randint(0, len(source.lines[line])) + 1
     checked_reading(source, cursor, rng.choice([*REACHES]), rng.choice([None, None, 0, 2, 3]))
+    if with_hash := [number for number, text in enumerate(source.lines, 1) if "#" in text]:
+        checked_reading(source, (rng.choice(with_hash), 1), rng.choice([*REACHES]), rng.choice([0, 5, 40]))
 
 
 def check_counts(source, cursor, phrases):

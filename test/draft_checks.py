@@ -39,6 +39,15 @@ def check_nothing_is_missing(text, phrases):
         assert re.fullmatch(r"[ \t\f;]*(\\|#.*)?", line), line
 
 
+def checked_reading(text, cursor, detail, reach):
+    """With no reach, the level of detail has its own."""
+    entries = draft_layout.entries_of(text)
+    phrases = reading_after_mistake(text, "%d:%d" % cursor, "-d", detail, *([] if reach is None else ["-r", reach]))
+    comments = draft_layout.comments_of(text, entries)
+    following.follow(entries, comments, phrases, cursor, detail, checks.REACHES[detail] if reach is None else reach)
+    return phrases
+
+
 def check(text, rng):
     """Returns the full reading, less its first phrase if the text has a mistake."""
     if not mistake_in(text):
@@ -46,15 +55,13 @@ def check(text, rng):
         assert phrases == checks.reading_of(text.encode(), 1, "-d", "full"), text
         return phrases
     try:
-        entries, lines = draft_layout.entries_of(text), text.split("\n")
-        phrases = reading_after_mistake(text, 1, "-d", "full")
-        following.follow(entries, phrases, (1, 1), "full", None)
+        lines = text.split("\n")
+        phrases = checked_reading(text, (1, 1), "full", None)
         check_nothing_is_missing(text, phrases)
 
         line, detail, reach = rng.randrange(len(lines)), rng.choice([*checks.REACHES]), rng.choice([0, 0, 1, 3])
         cursor = line + 1, rng.randint(0, len(lines[line])) + 1
-        shortened = reading_after_mistake(text, "%d:%d" % cursor, "-d", detail, "-r", reach)
-        following.follow(entries, shortened, cursor, detail, reach)
+        checked_reading(text, cursor, detail, reach)
     except Exception as error:
         raise AssertionError(f"in the draft {text!r}") from error
     return phrases

@@ -4,6 +4,7 @@ import ast
 import dataclasses
 import re
 
+from comment_layout import comment_at, width
 from layout import KINDS, Entry
 
 BLANK = " \t\f"
@@ -37,10 +38,6 @@ class Piece:
     parent: "Piece" = None
     under: list = None
     statement: list = None  # for a branch, the pieces that it continues
-
-
-def width(indent):
-    return len(indent.split("\f")[-1].expandtabs())
 
 
 def indent_of(text):
@@ -81,8 +78,9 @@ def tokens_of_logical_line(text, start):
 
 
 def pieces_of(text):
+    """Also returns where each comment begins."""
     text += "\n" * (not text.endswith("\n"))
-    pieces, start = [], 0
+    pieces, hashes, start = [], [], 0
 
     def position(offset):
         return text.count("\n", 0, offset) + 1, offset - text.rfind("\n", 0, offset)
@@ -92,6 +90,7 @@ def pieces_of(text):
         comments = {token.start() for token in tokens if token["comment"]}
         code_tokens = [token for token in tokens if not token["comment"] and not token["join"]]
         if not code_tokens and end is not None:
+            hashes += comments
             start = end + 1
             continue
         first, last = (code_tokens[0].start(), code_tokens[-1].end()) if code_tokens else (start, start)
@@ -114,8 +113,15 @@ def pieces_of(text):
                 break
         word = re.match(r"\w*", code if places else lines[0][2])[0]
         pieces.append(Piece(indent, lines, position(first), position(last), code, word, places))
+        hashes += [each for each in comments if each < following]
         start = following
-    return pieces
+    return pieces, [*map(position, hashes)]
+
+
+def comments_of(text, entries):
+    """Gives those that aren't on broken lines, by their line numbers."""
+    lines, broken = text.split("\n"), {entry.start[0] for entry in entries if entry.broken}
+    return {line: comment_at(line, lines[line - 1], column - 1) for line, column in pieces_of(text)[1] if line not in broken}
 
 
 def is_case(piece):
@@ -166,7 +172,7 @@ def breaks_later_rule(piece):
 
 
 def tree_of(text):
-    pieces, given_up = pieces_of(text), []
+    pieces, given_up = pieces_of(text)[0], []
     while True:
         top = nest(pieces, given_up)
         found = next((piece for piece in pieces if not piece.is_broken and breaks_later_rule(piece)), None)
@@ -207,7 +213,7 @@ def entries_of(text):
                 entries.extend([head, *(dataclasses.replace(each, parent=head) for each in rest)])
                 end = add_block(piece.under, head, entries[-1].end)
                 if rest or piece.under:
-                    head.kind, head.block_end = "broken", end
+                    head.kind, head.block_end, head.indent = "broken", end, width(piece.indent)
                 continue
             start = start or piece.start
             if "decorator" in piece.places:
@@ -221,6 +227,7 @@ def entries_of(text):
             elif hasattr(node, "body") or place == "match":
                 kind = type(node).__name__.removeprefix("Async")
                 first = header = Entry(start, colon, parent, kind=KINDS.get(kind, kind.lower()), name=getattr(node, "name", None))
+                first.indent = width(piece.indent)
             if header is not parent:
                 header.is_empty = not spans and not piece.under
                 entries.append(header)

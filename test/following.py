@@ -3,6 +3,7 @@ words alone, and checks each step against the file's layout."""
 import collections
 import re
 
+import comment_layout
 import layout
 import listener
 from speaker import counted, say_name, say_string
@@ -27,13 +28,18 @@ class Follower:
         believed = self.blocks[-1][1 if sounds_like_branch else 2] if self.blocks else None
         assert believed is entry.parent, (entry, believed)
 
+    def headers(self):
+        return [first for _, first, _ in self.blocks]
+
     def hear_ending(self, phrase):
-        endings = phrase.words.split(", ")
+        """Returns the first header of each block that it ends."""
+        endings, were_open = phrase.words.split(", "), self.headers()
         for ending in endings:
             while f"end {(block := self.blocks.pop())[0]}" != ending:
                 pass
         assert (phrase.start, phrase.end) == (block[1].start, block[1].block_end), phrase
         assert len(set(endings)) == 1, phrase  # Only the outermost kind is named.
+        return were_open[len(self.blocks) :]
 
     def hear_summary(self, phrase):
         branches = SUMMARY.match(phrase.words)[2]
@@ -90,19 +96,25 @@ class Follower:
         return (sentences[-1][0][1].start, entry.end, "empty block") if entry.is_empty else None
 
 
-def follow(entries, phrases, cursor, detail, reach):
-    """Returns the sentences of each entry that's heard."""
+def follow(entries, comments, phrases, cursor, detail, reach):
+    """Returns the sentences of each entry that's heard. `comments` is keyed by line number."""
     chosen = layout.chosen_by(cursor, entries)
     follower = Follower(entries, layout.to_be_heard(entries, chosen, reach), detail)
-    decorators, has_just_ended, empty_block = [], False, None
+    decorators, just_ended, empty_block, comment = [], [], None, comments.get(cursor[0])
     for sentence in listener.sentences(phrases):
-        keyword, phrase = keyword_of(sentence), sentence[0][1]
+        keyword, phrase, ended = keyword_of(sentence), sentence[0][1], []
         if empty_block or phrase.words == "empty block":
             assert phrase == empty_block, (phrase, empty_block)
             empty_block = None
         elif keyword == "end":
-            assert not has_just_ended, phrase
-            follower.hear_ending(phrase)
+            assert not just_ended, phrase
+            ended = follower.hear_ending(phrase)
+        elif phrase.words.startswith("comment, "):
+            assert comment and phrase == comment_layout.phrase_of(comment, detail), (phrase, comment)
+            assert len(sentence) == 1 and not decorators, phrase
+            said = entries[: len(entries) - len(follower.left)]
+            comment_layout.check_place(comment, said, follower.left, follower.headers(), just_ended)
+            comment = None
         elif SUMMARY.match(phrase.words):
             follower.hear_summary(phrase)
         elif keyword == "decorator":
@@ -110,7 +122,7 @@ def follow(entries, phrases, cursor, detail, reach):
         else:
             empty_block = follower.hear_entry([*decorators, sentence])
             decorators = []
-        has_just_ended = keyword == "end"
-    assert not (follower.left or decorators or has_just_ended or empty_block)
+        just_ended = ended
+    assert not (follower.left or decorators or just_ended or empty_block or comment)
     assert [phrase for phrase in phrases if phrase.words.startswith("here, ")] == [follower.heard[chosen][0][0][1]]
     return follower.heard

@@ -27,6 +27,10 @@ assert words_of("x = " + "a, " * 100_000, 1, "-d", "brief") == ["here, x gets 10
 assert words_of("'" + "a-b, " * 200_000 + "'", 1, "-d", "brief") == ["here, quote a dash b comma a dash b unquote with 399996 more words"]
 assert words_of("'a b c d" + " +" * 200_000 + "'", 1) == ["here, quote a b c d" + " plus" * 200_000 + " unquote"]
 
+assert words_of("a  # b\n" * 100_000, 100_000, "-d", "brief") == ["99999 statements left out", "here, a", "comment, quote b unquote"]
+assert words_of("# a\n" * 1_000_000, 1_000_000) == ["comment, quote a unquote", "no statements"]
+assert times_heard("ab", "# " + "ab c, " * 200_000) == 200_000
+
 # These are close to the deepest that Python parses.
 assert times_heard("plus", "a" + " + a" * 2800) == 2800
 assert times_heard("negative", "-" * 2800 + "a") == 2800

@@ -4,6 +4,8 @@ import ast
 import dataclasses
 from bisect import bisect_left
 
+from comment_layout import width
+
 KINDS = {"FunctionDef": "function", "ClassDef": "class", "TryStar": "try"}
 
 
@@ -19,6 +21,7 @@ class Entry:
     kind: str = None  # the end word of the block that it begins
     name: str = None
     block_end: tuple = None
+    indent: int = None  # how far in it is, if it begins a block
     broken: str = None  # in a draft, the text of a broken line
     is_empty: bool = False  # in a draft, whether it's a header with nothing under it
 
@@ -68,6 +71,7 @@ def entries_of(source):
             kind = type(node).__name__.removeprefix("Async")
             name = getattr(node, "name", None)
             first = add_header(start, body_start, parent, kind=KINDS.get(kind, kind.lower()), name=name, block_end=end)
+            first.indent = width(source.lines[first.start[0] - 1][: first.start[1] - 1])
             add_block(getattr(node, "body", []), first)
             add_branches(node, first)
 

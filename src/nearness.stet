@@ -27,6 +27,12 @@ pub fn focus_of(source: Source, entries: [Entry], offset: Size) -> Size {
 }
 
 pub fn comment_on_line(source: Source, comments: [Comment], offset: Size) -> Comment? {
+  claim if result is some(chosen) {
+    comments.has(chosen) and source.line_of(chosen.span.start) == source.line_of(offset)
+  } else {
+    every comment in comments { source.line_of(comment.span.start) != source.line_of(offset) }
+  }
+
   line = source.line_of(offset)
   comments.first_where(comment => source.line_of(comment.span.start) == line)
 }

@@ -68,7 +68,16 @@ pub fn read(source: Source, entries: [Entry], comment: Comment?, request: Reques
   }
 
   // A listener who keeps track of headers and end words knows which block each passage is in.
-  claim open_blocks(result.passages, entries) is not none
+  // That includes the end words before a comment, which never end a block that isn't open.
+  claim open_blocks(result.passages, entries) is some(at_end)
+    and after_aside(at_end, result.last_aside) is not none
+
+  // A comment is said exactly once. With none, there's no aside, and so no end word is moved.
+  claim result.passages.count(passage => passage.aside is not none)
+      + (if result.last_aside is none { 0 } else { 1 })
+    == if comment is none { 0 } else { 1 }
+  claim says_only(result.last_aside, comment, request.detail)
+    and every passage in result.passages { says_only(passage.aside, comment, request.detail) }
 
   focus = nearness.focus_of(source, entries, request.offset)
   is_near = nearness.near_entries(source, entries, focus, request.reach)
@@ -83,6 +92,10 @@ pub fn read(source: Source, entries: [Entry], comment: Comment?, request: Reques
   var passages = List<Passage>(), open = List<Block>(), unsaid = comment
   for at, stretch in stretches {
     invariant passages.map(passage => passage.stretch) == stretches[..at]
+    invariant unsaid is none or unsaid == comment
+    invariant passages.count(passage => passage.aside is not none)
+      == if comment is not none and unsaid is none { 1 } else { 0 }
+    invariant every passage in passages { says_only(passage.aside, comment, request.detail) }
     invariant open_blocks(passages, entries) is some(believed)
       and blocks.has_same_words(believed, open)
       and blocks.knows_headers(
@@ -95,15 +108,17 @@ pub fn read(source: Source, entries: [Entry], comment: Comment?, request: Reques
     entry = entries[stretch.from]
     kept = blocks.kept_for_entry(entry)
     spec believed = open_blocks(passages, entries) else []
+    spec open_before_aside = open
     var aside: Aside? = none
     if unsaid is some(due) and due.span.start < entry.span().start {
       aside = aside_of(due, entries, edit open, kept, request.detail)
+      proof blocks.ending_is_understood(believed, open_before_aside, aside?.ending, open.size)
       unsaid = none
     }
 
     spec was_open = open
     ending = blocks.end_blocks(edit open, kept)
-    proof blocks.ending_is_understood(believed, was_open, ending, blocks.blocks_kept(entry))
+    proof blocks.ending_is_understood(believed[..was_open.size], was_open, ending, kept)
     proof blocks.keeps_track(believed, entries, is_heard, stretch.from, stretch.to)
     if stretch.is_heard and entry.opens is some(block) { open.push(block) }
 
@@ -117,7 +132,11 @@ pub fn read(source: Source, entries: [Entry], comment: Comment?, request: Reques
   }
 
   last = unsaid else return Reading { passages, last_aside: none }
-  Reading { passages, last_aside: aside_of(last, entries, edit open, 0, request.detail) }
+  spec believed = open_blocks(passages, entries) else []
+  spec was_open = open
+  last_aside = aside_of(last, entries, edit open, 0, request.detail)
+  proof blocks.ending_is_understood(believed, was_open, last_aside.ending, open.size)
+  Reading { passages, last_aside }
 }
 
 // The entry after the comment needs the first `needed` of the open blocks.
@@ -128,6 +147,9 @@ fn aside_of(
   needed: Size,
   detail: Detail,
 ) -> Aside {
+  claim result.phrase == comment_phrase(comment, detail)
+  claim open.is_prefix_of(old open) and blocks.ends_all_after(result.ending, old open, open.size)
+
   is_in_entry = entries.any(entry => entry.span().start < comment.span.start < entry.span().end)
   kept = if comment.indent is some(indent) and not is_in_entry {
     blocks.kept_for_comment(open, indent, needed)
@@ -139,8 +161,17 @@ fn aside_of(
 }
 
 pub fn comment_phrase(comment: Comment, detail: Detail) -> Phrase {
+  claim result.span == comment.span
+  claim result.words
+    == "comment, ".bytes + strings.say_string(strings.codes_of(comment.text), detail)
+
   text = strings.say_string(strings.codes_of(comment.text), detail)
   Phrase { span: comment.span, words: "comment, {text}" }
+}
+
+spec fn says_only(aside: Aside?, comment: Comment?, detail: Detail) -> Bool {
+  said = aside else return true
+  comment is some(own) and said.phrase == comment_phrase(own, detail)
 }
 
 spec fn is_summary(passage: Passage, entries: [Entry]) -> Bool {
@@ -156,10 +187,14 @@ spec fn is_summary(passage: Passage, entries: [Entry]) -> Bool {
 spec fn open_blocks(passages: [Passage], entries: [Entry]) -> [OpenBlock]? {
   last = passages.last() else return some([])
   entry = try entries.get(last.stretch.from)
-  open =
-    try blocks.after_ending(try open_blocks(passages[..passages.size - 1], entries), last.ending)
+  earlier = try open_blocks(passages[..passages.size - 1], entries)
+  open = try blocks.after_ending(try after_aside(earlier, last.aside), last.ending)
   if not blocks.seems_under(open, entry.role.is_branch, entry.parent) { return none }
   blocks.after_entry(open, entry, last.stretch.from, last.stretch.is_heard)
+}
+
+spec fn after_aside(open: [OpenBlock], aside: Aside?) -> [OpenBlock]? {
+  if aside is some(said) { blocks.after_ending(open, said.ending) } else { open }
 }
 
 fn summary_phrase(left_out: [Entry], detail: Detail) -> Phrase {

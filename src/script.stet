@@ -96,6 +96,14 @@ fn lines_of(source: Source, passage: Passage, has_positions: Bool) -> Text {
 }
 
 fn aside_lines(source: Source, aside: Aside?, has_positions: Bool) -> Text {
+  claim result
+    == if aside is some(own) {
+      ending_line(source, own.ending, has_positions).bytes
+        + line(source, own.phrase.span, own.phrase.words, has_positions)
+    } else {
+      []
+    }
+
   said = aside else return ""
   ending_line(source, said.ending, has_positions)
     + line(source, said.phrase.span, said.phrase.words, has_positions)

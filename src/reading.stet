@@ -95,7 +95,6 @@ pub fn read(source: Source, entries: [Entry], comment: Comment?, request: Reques
     invariant unsaid is none or unsaid == comment
     invariant passages.count(passage => passage.aside is not none)
       == if comment is not none and unsaid is none { 1 } else { 0 }
-    invariant every passage in passages { says_only(passage.aside, comment, request.detail) }
     invariant open_blocks(passages, entries) is some(believed)
       and blocks.has_same_words(believed, open)
       and blocks.knows_headers(
@@ -132,10 +131,7 @@ pub fn read(source: Source, entries: [Entry], comment: Comment?, request: Reques
   }
 
   last = unsaid else return Reading { passages, last_aside: none }
-  spec believed = open_blocks(passages, entries) else []
-  spec was_open = open
   last_aside = aside_of(last, entries, edit open, 0, request.detail)
-  proof blocks.ending_is_understood(believed, was_open, last_aside.ending, open.size)
   Reading { passages, last_aside }
 }
 

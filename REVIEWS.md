@@ -36,3 +36,32 @@ The first four are gaps that README.md or NOTES.md names. Neither names the last
 - By hand: comments beside branches and after backslashes, summaries of branches, nested format specs, odd names, numbers and characters, byte-order marks, other encodings, and the edges of the position and the reach.
 - Statements of 50,000 items, strings of 3 MB, and other drafts of 10,000 to 50,000 lines. Each took under 5 seconds.
 - Links, pipes, a folder, a name that isn't UTF-8, a full disk for the output, the program's own output as a draft, and a folder with its own ast.py and sitecustomize.py, which weren't run.
+
+## 2027-01-07, a second look, at 3c50bd1
+
+**I found no new bug.** The code hasn't changed since the review above, so its two bugs are still open.
+
+### For the owner to decide
+All but the last follow from rules in README.md or NOTES.md. Those likeliest to hurt come first.
+
+- **A closed docstring with a bad escape turns the code after it into a string.** The review above found this for an unclosed one. Here every quote is matched, and the only mistake is the `\U` of a Windows path:
+
+      printf 'def f():\n    """\n    Saves in C:\\Users.\n    """\n    return 1\ndef g():\n    """\n    Loads it.\n    """\n    return 2\n' | tmp/main - 5 -w --draft
+
+  I heard "here, quote return 1 def g left paren right paren colon unquote", and then `g`'s "return 2" as if it were in `f`.
+- **Two mistakes in white space can't be heard in a draft,** unless they're the one that Python's message names. Rule 11 says that a mistake is never hidden.
+  - In `def f():⏎    if a:⏎<tab>b()`, Python refuses line 3 for mixing tabs and spaces. It's none of the five kinds of broken piece, so I heard it as working code, "b called".
+  - In `x = 1 + \<space>⏎    2`, the mistake is the space after the backslash. The line is called broken, but that space is trimmed, so what's spelled out is valid Python.
+- **A large statement within reach is read whole before the cursor's.** In Python's html/entities.py, at line 2500 with no options, 449 phrases and nearly 25,000 words come before "here".
+- **A long string loses commas that aren't prose.** At normal detail, `"SELECT a, b FROM t"` and `"SELECT a b FROM t"` get the same words, and both are valid SQL.
+- **A file that ends in a backslash and CRLF is refused, though Python imports it.** `printf 'x = 1 \\\r\n' | tmp/main - 1` says "unexpected EOF while parsing", and exits with 1. `ast.parse` accepts those bytes. But `python3 FILE` refuses them with that same message, so I don't count it as a bug.
+
+### What else I tried, and found nothing wrong with
+The first three used the checkers in test/, on inputs that the tests don't have.
+
+- 1,967 files from third-party packages, at every detail, and each cut short at two random places and read with `--draft`.
+- 7,868 real statements, laid out again with tabs, form feeds, backslashes and misleading comments between their tokens. None crashed or was refused, and 7,130 passed the checks. Python's tokenize module couldn't read 715. The range check flagged the other 23. In the three that I looked at, it expected `async` and its keyword on one line, and the range was right.
+- About 8,700 short drafts made of random tokens. Two differed from the plain version of the rules, in where a broken piece with stray backslashes stops. Neither lost any code.
+- About 17,500 short files that mix stray bytes, encodings and line ends, which found only the CRLF case above. Each of Python's codecs that accepted a small sample, as a good file and as a draft.
+- Files of 82 MB, of 514,000 lines and of 3 million items, which took 1, 9 and 18 seconds. Runs of operators and `elif`s on both sides of Python's limit on depth, and drafts nested 10,000 deep, each in under 4 seconds.
+- Merge conflict markers, an empty or wrong environment, a link to the program, 40 runs at once, and the largest numbers as a column and a reach.

@@ -1,8 +1,5 @@
 # Notes
 
-## Open questions
-- Should a comment end a block that goes on after it? The ticket ends each open block whose first header is indented as far as the comment. But take a comment that's level with the `else` below it, or at the margin in the middle of a function. "End if" or "end function" there would put the code that follows in the wrong block, against rule 6. So for now such a block stays open, and the comment is heard inside it.
-
 ## Rules that must always hold
 1. At normal and full detail, two expressions that are grouped differently never sound the same, whatever their names and strings are, and even when they're split into parts.
 2. I never hear a grouping word that the rules could do without.

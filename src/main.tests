@@ -628,3 +628,26 @@ test "a comment after all the code is cut as a string is" with scenarios {
     )
   )
 }
+
+test "the second line can name the encoding, after an empty first line" with scenarios {
+  with_tool(() => {
+    expect_printed(
+      "3",
+      ["", "# coding: latin-1", `x = ("é", 125)  # é`],
+      [
+        "3:1-3:16\there, x gets quote Ã character 169 unquote comma 125.",
+        "3:18-3:22\tcomment, quote Ã character 169 unquote.",
+      ],
+    )
+
+    for (encoding, before, letter, after, words) in [
+      ("latin-1", "caf", concat([[0xe9]]), " = n+125", "café gets n plus 125"),
+      ("latin-1", `("caf`, [0xe9], `", 125)`, "quote café unquote comma 125"),
+      ("shift_jis", `"`, [0x95, 0x5c], `"  # a`, "quote 表 unquote.\ncomment, quote a unquote"),
+      ("shift_jis", `"`, [0x95, 0x5c], `" + "#"`, "quote 表 unquote plus quote hash unquote"),
+    ] {
+      file = concat(["\n# coding: {encoding}\n{before}", letter, after])
+      expect run_command("- 3 -w", input: file) == CommandResult { stdout: "here, {words}.\n" }
+    }
+  })
+}

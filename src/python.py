@@ -1,6 +1,7 @@
 """The Python side of python.stet. It parses a file, and never runs it."""
 import ast
 import gc
+import io
 import itertools
 import sys
 import tokenize
@@ -47,7 +48,7 @@ def with_line_feeds(file):
 
 def text_of(file, stray_bytes="replace"):
     """Python's parser lets a comment have bytes that aren't UTF-8, but tokenize doesn't."""
-    top = (line.decode(errors="replace").encode() for line in file.split(b"\n", 2)[:2])
+    top = (line.decode(errors="replace").encode() for line in io.BytesIO(file))
     encoding, _ = tokenize.detect_encoding(top.__next__)
     return file.decode(encoding, stray_bytes if encoding.startswith("utf-8") else "strict")
 

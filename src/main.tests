@@ -651,3 +651,95 @@ test "the second line can name the encoding, after an empty first line" with sce
     }
   })
 }
+
+test "a broken piece doesn't stop inside a closed string" with scenarios {
+  with_tool(() => {
+    expect_draft(
+      "5 -w",
+      [
+        "def f():",
+        `    """`,
+        `    Saves in C:\Users.`,
+        `    """`,
+        "    return 1",
+        "def g():",
+        `    """`,
+        "    Loads it.",
+        `    """`,
+        "    return 2",
+      ],
+      [
+        "can't parse line 4, quote left paren unicode error right paren space apostrophe"
+          + " unicodeescape apostrophe space codec can't decode bytes in position 16 dash 17 colon"
+          + " space truncated space backslash UXXXXXXXX escape unquote.",
+        "function f.",
+        "broken block, quote double quote repeated 3 unquote.",
+        "broken line, quote Saves in C colon backslash Users dot unquote.",
+        "broken line, quote double quote repeated 3 unquote.",
+        "end broken.",
+        "here, return 1.",
+        "end function.",
+        "function g.",
+        "quote newline space repeated 4 Loads it dot newline space repeated 4 unquote.",
+        "return 2.",
+      ],
+    )
+
+    expect_draft(
+      "2",
+      [`run(a b, """`, "# title", "", "import os", `""")`, "done()  # last"],
+      [
+        "1:1-1:13\tcan't parse line 1, quote invalid syntax dot space Perhaps you forgot a word comma"
+          + " question mark unquote.",
+        "1:1-1:13\tbroken block, quote run left paren a b comma space double quote repeated 3"
+          + " unquote.",
+        "2:1-2:8\there, broken line, quote hash space title unquote.",
+        "4:1-4:10\tbroken line, quote import os unquote.",
+        "5:1-5:5\tbroken line, quote double quote repeated 3 right paren unquote.",
+        "1:1-5:5\tend broken.",
+        "6:1-6:7\tdone called.",
+      ],
+    )
+  })
+}
+
+test "nor does it stop at a colon that's in one" with scenarios {
+  with_tool(
+    () => expect_draft(
+      "5 -w -r 0",
+      [`x = """Usage:`, "    go", "stop", `""" 3`, "y = 1"],
+      [
+        "can't parse line 4, quote invalid syntax unquote.",
+        "0 statements left out, including broken block, plus 4 broken lines.",
+        "here, y gets 1.",
+      ],
+    )
+  )
+}
+
+test "an unclosed docstring doesn't swallow the file" with scenarios {
+  with_tool(
+    () => expect_draft(
+      "3 -w",
+      [
+        "def f():",
+        `    """Saves it.`,
+        "    return 1",
+        "def g():",
+        `    """Loads it."""`,
+        "    return 2",
+      ],
+      [
+        "can't parse line 5, quote unterminated triple dash quoted string literal space left paren"
+          + " detected word at line 6 right paren unquote.",
+        "function f.",
+        "broken line, quote double quote repeated 3 Saves it dot unquote.",
+        "here, return 1.",
+        "end function.",
+        "function g.",
+        "quote Loads it dot unquote.",
+        "return 2.",
+      ],
+    )
+  )
+}

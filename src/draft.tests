@@ -121,3 +121,62 @@ test "a draft has the comments that aren't on its broken lines" {
 test "an unclosed string hides no comment after its piece" {
   expect comments("'''a\n # b\nc  # d\ne = \"#\"") == ["d"]
 }
+
+// Only code has the letter c, and only strings have the letter s.
+table Outside | text: Str {
+  name        | "c "
+  header      | "if c:"
+  open        | "("
+  close       | ")"
+  colon       | ":"
+  line_break  | "\n"
+  indent      | "\n  "
+  join        | "\\\n"
+  comment     | "# '''\n"
+}
+
+table Inside     | text: Str {
+  word           | "s"
+  comment        | "# s"
+  header         | "if s:"
+  bad_escape     | `\U`
+  escaped_quotes | `\'\"`
+  bracket        | ")"
+  space          | "  "
+  blank          | ""
+}
+
+table Quotes    | mark: Str | line_break: Str {
+  single        | "'"       | "\\\n"
+  double        | `"`       | "\\\n"
+  triple_single | "'''"     | "\n"
+  triple_double | `"""`     | "\n"
+}
+
+type Token = outside(Outside) | string(Quotes, List<Inside>)
+
+fn Token.text(self) -> Text {
+  match self {
+    :outside(outside) => outside.text
+    :string(quotes, rows) =>
+      "{quotes.mark}{rows.map(row => row.text).join(quotes.line_break)}{quotes.mark} "
+  }
+}
+
+fn has_at(node: Node, kind: Str, offset: Int) -> Bool {
+  (node.kind == kind and node.span.start <= offset < node.span.end)
+    or node.children.any(child => has_at(child, kind, offset))
+}
+
+test "if its strings are closed, none is taken for code or a comment, and no code for a string" (
+  tokens: List<Token>,
+) {
+  code = tokens.map(token => token.text()).join("")
+  file = file_of(code)
+  expect file.comments.all(comment => not comment.text.has('s'))
+  for offset, byte in code.bytes {
+    if byte is 'c' | 's' and not has_at(file.module, "BrokenLine", offset) {
+      expect has_at(file.module, "str", offset) == (byte == 's')
+    }
+  }
+}

@@ -77,10 +77,20 @@ def tokens_of_logical_line(text, start):
     return tokens, token.start()
 
 
+def closed_strings(text):
+    """Gives none at all if any is left open."""
+    strings = [token for token in TOKEN.finditer(text) if token["string"]]
+    are_closed = all(re.fullmatch(r"""(['"])(\\.|[^\\])*\1""", each[0], re.DOTALL) for each in strings)
+    return strings if are_closed else []
+
+
 def pieces_of(text):
     """Also returns where each comment begins."""
     text += "\n" * (not text.endswith("\n"))
-    pieces, hashes, start = [], [], 0
+    pieces, hashes, start, strings = [], [], 0, closed_strings(text)
+
+    def can_stop_at(line_break):
+        return not any(each.start() < line_break < each.end() for each in strings)
 
     def position(offset):
         return text.count("\n", 0, offset) + 1, offset - text.rfind("\n", 0, offset)
@@ -103,12 +113,13 @@ def pieces_of(text):
             said, at = row[0].strip(BLANK), row.start() + len(indent_of(row[0]))
             if not said or at in comments:
                 continue
-            if lines and not places and width(indent_of(text[row.start() :])) <= width(indent) and said[0] not in ")]}":
+            starts_afresh = width(indent_of(text[row.start() :])) <= width(indent) and said[0] not in ")]}"
+            if lines and not places and starts_afresh and can_stop_at(row.start() - 1):
                 following = row.start()
                 break
             lines.append((position(at), position(at + len(said)), said))
             comment = min([each for each in comments if at <= each < row.end()], default=row.end())
-            if len(lines) == 1 and not places and text[at:comment].rstrip(BLANK).endswith(":"):
+            if len(lines) == 1 and not places and text[at:comment].rstrip(BLANK).endswith(":") and can_stop_at(row.end()):
                 following = row.end() + 1
                 break
         word = re.match(r"\w*", code if places else lines[0][2])[0]

@@ -14,8 +14,10 @@
 11. A mistake is never hidden or repaired. I'm always told that the file doesn't parse, and a broken line that I hear is said character for character, never as working code.
 12. A file that Python can parse is read the same with `--draft` as without.
 13. If my cursor's line has a comment, I hear it exactly once.
-14. A `#` inside a string is never taken for a comment.
+14. A `#` inside a string is never taken for a comment, except in a draft that leaves some string open.
 15. If my cursor's line has no comment, no comment adds a phrase to the reading or moves an end word.
+16. I hear the names, numbers, strings and comments that Python reads in my file, whatever its encoding and whichever line names it.
+17. If a draft's strings are all closed, no string's text is heard as code or a comment, and no code as a string.
 
 ## Other rules
 - A statement is whatever Python's ast module calls one, at any depth. So an `elif` counts, and an `else`, `except`, `finally`, `case` or decorator doesn't.
@@ -47,7 +49,7 @@
 - It comes after all that's said for the statements and headers that begin before it, including their parts and "empty block", and before the rest, or before "no statements". A header begins at its first decorator, so a comment among decorators follows the `def` or `class`.
 - If it's beside code, or in the middle of a statement or header, it comes before any end words.
 - Otherwise an open block whose first header is indented as far as it, or further, ends just before it, unless that block has more statements or branches to come. Other blocks end after it, if code follows. Indentation is measured as Python measures it, so a tab reaches the next multiple of 8 columns.
-- In a draft, a comment on a broken line gets no phrase of its own, but a comment line between broken lines does. A string in a broken piece is taken to stop where that piece does, so a `#` after that begins a comment.
+- In a draft, a comment on a broken line gets no phrase of its own, but a comment line between broken lines does. If the draft leaves any string open, a string in a broken piece is taken to stop where that piece does, so a `#` after that begins a comment.
 
 ### In a draft
 - The first phrase gives the line that Python names and its message, and points to that whole line. If Python names no line, or the file can't be decoded, it's refused. A stray byte in a comment is still allowed, unless it's on a broken line, which couldn't then be said.
@@ -59,7 +61,7 @@
   3. It's an `elif`, `else`, `except`, `finally` or `case` that can't continue an unbroken statement there. That has to be the one just before it in its block, with no broken piece between them. A `try` can't have an `else` before an `except`, or both `except` and `except*`.
   4. It's a decorator that leads to no unbroken function or class, with only decorators between them.
   5. It's a `match` with anything but unbroken cases directly under it. Its cases are then broken too, even one such as `case [a]: b`, which would be an annotation anywhere else.
-- A piece of the first kind stops early, as README.md's limits say. A comment doesn't count in whether its first line ends in a colon.
+- A piece of the first kind stops early, as README.md's limits say. A comment doesn't count in whether its first line ends in a colon. If the file's strings are all closed, nor does a string, so after one that has such a colon, the piece goes on as any other would.
 - A broken line is said with any comment that's on it. Only spaces, tabs and form feeds are trimmed from it, since other white space may be the mistake.
 - For the cursor and for reach, a broken line is like a statement, and a broken block's first line is like a header. Neither is counted as a statement. A summary that hides some ends with their number, and it names a broken block "broken block".
 - "Empty block" is said whenever its header is, and isn't counted. A `match` with nothing under it has an empty block too.

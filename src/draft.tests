@@ -176,7 +176,7 @@ test "if its strings are closed, none is taken for code or a comment, and no cod
   expect file.comments.all(comment => not comment.text.has('s'))
   for offset, byte in code.bytes {
     if byte is 'c' | 's' and not has_at(file.module, "BrokenLine", offset) {
-      expect has_at(file.module, "str", offset) == (byte == 's')
+      expect has_at(file.module, "Constant", offset) == (byte == 's')
     }
   }
 }

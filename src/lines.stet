@@ -26,6 +26,7 @@ type Scanner {
   comment: Size? = none,  // where the comment that it's in begins
   is_joined: Bool = false,
   has_mistake: Bool = false,
+  has_unclosed_string: Bool = false,  // one that ended with its line
 }
 
 fn Scanner.is_open(self) -> Bool { @brackets > 0 or not @closer.is_empty() or @is_joined }
@@ -70,6 +71,7 @@ fn Scanner.scan(edit self, text: Str, span: Span) -> Line? {
   if @closer.size == 1 and not @is_joined {
     @closer = ""
     @has_mistake = true
+    @has_unclosed_string = true
   }
 
   if start == line.size or is_comment { return none }
@@ -113,6 +115,13 @@ pub fn rows_of(text: Str) -> List<Span> {
   rows
 }
 
+// Whether a file closes every string that it opens, when it's read from the top as Python reads it.
+pub fn are_strings_closed(text: Str, rows: [Span]) -> Bool {
+  var scanner = Scanner {}
+  for row in rows { _ = scanner.scan(text, row) }
+  scanner.closer.is_empty() and not scanner.has_unclosed_string
+}
+
 // Some rows from the top of those that were given, and the lines among them.
 pub data Run { row_count: Size, lines: List<Line> }
 
@@ -130,17 +139,19 @@ pub fn logical_line(text: Str, rows: [Span]) -> Run? {
 }
 
 // The same for one that Python won't accept. It stops early, so that an unclosed bracket or quote
-// doesn't swallow the file.
-pub fn broken_logical_line(text: Str, rows: [Span]) -> Run {
-  var scanner = Scanner {}, lines = List<Line>()
+// doesn't swallow the file. But it stops inside a string only if the file leaves some string open,
+// since there's then no telling which quote marks go together.
+pub fn broken_logical_line(text: Str, rows: [Span], has_closed_strings: Bool) -> Run {
+  var scanner = Scanner {}, lines = List<Line>(), can_stop = false
   for at, row in rows {
     if scanner.scan(text, row) is some(line) {
-      if at > 0 and starts_afresh(text, row, rows[0]) { return Run { row_count: at, lines } }
+      if can_stop and starts_afresh(text, row, rows[0]) { return Run { row_count: at, lines } }
       lines.push(line)
     }
 
+    can_stop = scanner.closer.is_empty() or not has_closed_strings
     is_header = lines is [first] and not scanner.is_joined and ends_in_colon(text, first.code)
-    if is_header or not scanner.is_open() { return Run { row_count: at + 1, lines } }
+    if (can_stop and is_header) or not scanner.is_open() { return Run { row_count: at + 1, lines } }
   }
 
   Run { row_count: rows.size, lines }

@@ -4,7 +4,10 @@ fn texts_of(code: Str, run: Run) -> List<Text> {
 
 fn whole(code: Str) -> List<Text>? { texts_of(code, try logical_line(code, rows_of(code))) }
 
-fn stopped(code: Str) -> List<Text> { texts_of(code, broken_logical_line(code, rows_of(code))) }
+fn stopped(code: Str) -> List<Text> {
+  rows = rows_of(code)
+  texts_of(code, broken_logical_line(code, rows, are_strings_closed(code, rows)))
+}
 
 test "a logical line lasts while a bracket, a string or a backslash keeps it open" {
   expect whole(" a = 1 \nb") == ["a = 1"]
@@ -32,6 +35,18 @@ test "or else before a line that's no further in, unless that closes a bracket" 
   expect stopped(" f(a\n  b\n# note\n\n  c\n d\n  e") == ["f(a", "b", "c"]
   expect stopped(" f([a b\n]\n )\n  c") == ["f([a b", "]", ")"]
   expect stopped("'''a\n b\nc") == ["'''a", "b"]
+}
+
+test "but never inside a closed string" {
+  expect stopped("'''a:\n\n# b\nc''' d\n  e") == ["'''a:", "# b", "c''' d"]
+  expect stopped("f(a b, '''c:\nd''',\n  e\nf") == ["f(a b, '''c:", "d''',", "e"]
+  expect stopped("a 'b\\\nc'\nd  # it's") == [`a 'b\`, "c'"]
+}
+
+test "unless some string in the file is left open" {
+  open = each("'a", "'a\nb", `'a\`, "'a\\\n\n'", `"""a`)
+  expect stopped("'''a\nb''' c\n{open}") == ["'''a"]
+  expect stopped("'''a:\n b''' c\n{open}") == ["'''a:"]
 }
 
 test "an unclosed one-line string ends with its line" {

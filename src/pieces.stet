@@ -39,6 +39,7 @@ pub data Piece {
 
 pub fn pieces_of(text: Str) -> List<Piece> {
   rows = lines.rows_of(text)
+  has_closed_strings = lines.are_strings_closed(text, rows)
   var pieces = List<Piece>(), at = 0
   while at < rows.size {
     indent = lines.indent_at(text, rows[at].start)
@@ -56,7 +57,7 @@ pub fn pieces_of(text: Str) -> List<Piece> {
       }
     }
 
-    broken = lines.broken_logical_line(text, rows[at..])
+    broken = lines.broken_logical_line(text, rows[at..], has_closed_strings)
     first_word = first_word_of(text, broken.lines[0].code)
     pieces.push(Piece { indent, first_word, lines: broken.lines })
     at += broken.row_count

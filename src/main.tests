@@ -743,3 +743,41 @@ test "an unclosed docstring doesn't swallow the file" with scenarios {
     )
   )
 }
+
+test "a line that Python refuses for its tab is broken" with scenarios {
+  with_tool(() => {
+    expect_draft(
+      "3",
+      ["def f():", "    if a:", "\tb()", "        c()", "    d()"],
+      [
+        "3:1-3:5\tcan't parse line 3, quote inconsistent use of tabs and spaces in indentation unquote.",
+        "1:1-1:9\tfunction f.",
+        "2:5-2:10\tif a.",
+        "3:2-3:5\there, broken line, quote b left paren right paren unquote.",
+        "4:9-4:12\tc called.",
+        "2:5-4:12\tend if.",
+        "5:5-5:8\td called.",
+      ],
+    )
+
+    expect_draft(
+      "8 -w -d full",
+      [
+        "def f():", "\tif a:", "\t\tb()", "        \tc()", "if d:", "    if e:", "\twhile g:",
+        "\t\th()",
+      ],
+      [
+        "can't parse line 4, quote inconsistent use of tabs and spaces in indentation unquote.",
+        "function f.",
+        "if a.",
+        "b called.",
+        "broken line, quote c left paren right paren unquote.",
+        "end function.",
+        "if d.",
+        "if e.",
+        "broken block, quote while g colon unquote.",
+        "here, h called.",
+      ],
+    )
+  })
+}

@@ -180,3 +180,21 @@ test "if its strings are closed, none is taken for code or a comment, and no cod
     }
   }
 }
+
+fn each_indent() -> Str {
+  each("", "  ", "\t", " \t", "\t\t", "        ", "  \u{c}\t", "\t\\\n")
+}
+
+test "a draft has a broken line or an empty block just if Python refuses its indentation" {
+  (first, second, third) = each(
+    ("if b:", "c", "d"),
+    ("if b:", "c", "else: d"),
+    ("match b:", "case 1: c", "case 2: d"),
+    ("match b:", "case 1:", "d"),
+    ("class B:", "@c", "def d(): e"),
+  )
+
+  code = "if a:\n{each_indent()}{first}\n{each_indent()}{second}\n{each_indent()}{third}\n"
+  sounds_right = laid_out(code).all(entry => not entry.has('!') and not entry.ends_with("()"))
+  expect sounds_right == (parse(code).mistake is none)
+}

@@ -41,8 +41,15 @@ class Piece:
 
 
 def indent_of(text):
-    """Python passes over a line that's only a backslash at the margin."""
-    return re.match(r"(?:(?:[ \t\f]*\f)?\\\n)*([ \t\f]*)", text)[1]
+    """Python passes over a line that's only a backslash at the margin. Further in, it takes the
+    tabs before that backslash for spaces."""
+    indent, join = re.match(r"(?:(?:[ \t\f]*\f)?\\\n)*([ \t\f]*)(\\\n)?", text).groups()
+    return " " * width(indent) if join else indent
+
+
+def narrow_width(indent):
+    """Were each tab one column."""
+    return width(indent.replace("\t", " "))
 
 
 def parsed(code):
@@ -157,8 +164,9 @@ def nest(pieces, given_up):
             open_pieces.pop()
         parent = open_pieces[-1] if open_pieces else top
         piece.parent, piece.under, piece.statement = parent, [], []
-        margin = "" if parent is top else [*parent.under, piece][0].indent
-        is_aligned = all(measure(piece.indent.split("\f")[-1]) == measure(margin.split("\f")[-1]) for measure in (width, len))
+        further_in = [each for each in [*parent.under, piece] if parent is top or narrow_width(each.indent) > narrow_width(parent.indent)]
+        margin = further_in[0].indent if further_in and parent is not top else ""
+        is_aligned = piece in further_in and all(measure(piece.indent) == measure(margin) for measure in (width, narrow_width))
         piece.is_broken = not piece.places or not is_aligned or piece in given_up
         if is_case(piece):
             piece.is_broken |= "match" not in parent.places or parent.is_broken

@@ -2,6 +2,7 @@
 """Checks readings of made-up files that are full of mistakes, and of a file as it's being typed."""
 import pathlib
 import random
+import re
 
 import checks
 import draft_checks
@@ -33,6 +34,12 @@ def made_up(rng):
     return "\n".join(lines) + rng.choice(["", "\n"])
 
 
+def with_tabs(text, rng):
+    """Indents twice as far, and on some lines puts tabs for all the spaces that it can."""
+    wide = re.sub("(?m)^ +", lambda spaces: spaces[0] * 2, text)
+    return re.sub("(?m)^( {8})+", lambda spaces: rng.choice([spaces[0], "\t" * (len(spaces[0]) // 8)]), wide)
+
+
 def check_typing(text, rng, count):
     """Leaves off the end of a line. What's unbroken on the other lines has to keep its words."""
     words_at = {}
@@ -53,3 +60,5 @@ if __name__ == "__main__":
     for _ in range(200):
         draft_checks.check(made_up(rng), rng)
     check_typing((pathlib.Path(__file__).parent / "awkward.txt").read_text(), rng, 60)
+    for _ in range(80):
+        draft_checks.check(with_tabs(made_up(rng), rng), rng)

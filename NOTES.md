@@ -54,10 +54,10 @@
 ### In a draft
 - The first phrase gives the line that Python names and its message, and points to that whole line. If Python names no line, or the file can't be decoded, it's refused. A stray byte in a comment is still allowed, unless it's on a broken line, which couldn't then be said.
 - The file is split into pieces, which are Python's logical lines. Blank lines and comment lines are passed over, even inside a piece. A line of a string isn't a comment, whatever it begins with.
-- A piece belongs to the nearest broken piece, or header that ends at its colon, that's above it, indented less and not yet ended by a dedent. A tab reaches the next multiple of 8 columns, and as in Python it's never the same indentation as 8 spaces.
+- A piece belongs to the nearest broken piece, or header that ends at its colon, that's above it, indented less and not yet ended by a dedent. A tab reaches the next multiple of 8 columns, and as in Python it's never the same indentation as 8 spaces. The one exception is Python's too: on a line that's only a joining backslash, a tab always counts as the spaces that it stands for.
 - A piece is broken if:
   1. Python's parser wouldn't accept it anywhere. So `return` outside a function isn't broken.
-  2. It's indented differently from its block's first piece, or at all at the top level.
+  2. It's indented differently from its block's first piece, or at all at the top level. Or it would be indented no further than the piece that it belongs to, were each tab one column. It then stays in that block, but doesn't count as the block's first piece.
   3. It's an `elif`, `else`, `except`, `finally` or `case` that can't continue an unbroken statement there. That has to be the one just before it in its block, with no broken piece between them. A `try` can't have an `else` before an `except`, or both `except` and `except*`.
   4. It's a decorator that leads to no unbroken function or class, with only decorators between them.
   5. It's a `match` with anything but unbroken cases directly under it. Its cases are then broken too, even one such as `case [a]: b`, which would be an annotation anywhere else.

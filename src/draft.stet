@@ -79,9 +79,16 @@ fn Nester.is_under(self, header: Piece, at: Int) -> Bool {
   @pieces.get(at) is some(piece) and piece.indent.width > header.indent.width
 }
 
+// Python refuses a piece that's further in than its header only because a tab is wide.
+fn Nester.depends_on_tab_width(self, header: Piece, at: Int) -> Bool {
+  @is_under(header, at) and @pieces[at].indent.characters <= header.indent.characters
+}
+
 // Takes all the pieces that belong to a header or a broken piece.
 fn Nester.block_under(edit self, header: Piece) -> List<Node> {
   var nodes = List<Node>()
+  while @depends_on_tab_width(header, @at) { nodes.push(@broken()) }
+
   margin = @pieces.get(@at)?.indent else return nodes
   while @is_under(header, @at) {
     // A `match` takes its own cases, so one that's found here is under a broken `match`.
@@ -213,6 +220,7 @@ fn Nester.with_decorators(edit self, margin: Indent) -> List<Node> {
 // Whether all that's directly under the next piece would be an unbroken case.
 fn Nester.has_only_cases(self) -> Bool {
   var at = @at + 1
+  if @depends_on_tab_width(@pieces[@at], at) { return false }
   while @is_under(@pieces[@at], at) {
     piece = @pieces[at]
     case = piece.case else return false

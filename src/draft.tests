@@ -29,6 +29,12 @@ test "a piece is broken if it's indented differently from the first in its block
   expect laid_out("if a:\n\tb\n        c") == ["if a:", " b", " !c"]
 }
 
+test "or if only a tab's width puts it further in, and then it isn't the first in its block" {
+  expect laid_out("if a:\n  if b:\n\tc\n\td\n   e") == ["if a:", " if b:", "  !c", "  !d", "  e"]
+  expect laid_out("if a:\n  b c\n\td\n   e") == ["if a:", " !b c", "  !d", "  e"]
+  expect laid_out("if a:\n  match b:\n\tcase 1: c") == ["if a:", " !match b:", "  !case 1: c"]
+}
+
 test "a branch is broken unless it continues the unbroken statement before it" {
   expect laid_out("if a\n b\nelse:\n c") == ["!if a", " b", "!else:", " c"]
   expect laid_out("if a:\n b c\nelse:\n d") == ["if a:", " !b c", "else:", " d"]

@@ -196,7 +196,7 @@ pub fn comments_in(text: Str, broken_lines: [Span]) -> List<Comment> {
 }
 
 // As in Python, a form feed starts the count again, and a line that's only a backslash at the
-// margin takes the indentation of the next.
+// margin takes the indentation of the next. Further in, the tabs before it count as spaces.
 pub fn indent_at(text: Str, start: Size) -> Indent {
   var width = 0, characters = 0, at = start
   loop {
@@ -205,6 +205,7 @@ pub fn indent_at(text: Str, start: Size) -> Indent {
       some('\t') => (width, characters) = ((width + 1).round_up(8), characters + 1)
       some(0x0c) => (width, characters) = (0, 0)
       some('\\') if width == 0 and text.get(at + 1) == '\n' => at += 1
+      some('\\') if text.get(at + 1) == '\n' => return Indent { width, characters: width }
       else => return Indent { width, characters }
     }
 

@@ -781,3 +781,21 @@ test "a line that Python refuses for its tab is broken" with scenarios {
     )
   })
 }
+
+test "white space after a broken line's last backslash is said" with scenarios {
+  with_tool(
+    () => expect_draft(
+      "1",
+      [`x = 1 + \ `, "    2", "y = = 3  "],
+      [
+        "1:1-1:11\tcan't parse line 1, quote unexpected word character after line continuation word"
+          + " character unquote.",
+        "1:1-1:11\there, broken block, quote x space equals space 1 space plus space backslash space"
+          + " unquote.",
+        "2:5-2:6\t2.",
+        "1:1-2:6\tend broken.",
+        "3:1-3:8\tbroken line, quote y space equals space equals space 3 unquote.",
+      ],
+    )
+  )
+}

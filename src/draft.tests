@@ -204,3 +204,21 @@ test "a draft has a broken line or an empty block just if Python refuses its ind
   sounds_right = laid_out(code).all(entry => not entry.has('!') and not entry.ends_with("()"))
   expect sounds_right == (parse(code).mistake is none)
 }
+
+test "white space that's a mistake is never heard as working code, or trimmed away" {
+  good = each("a + \\\n  b\n", "f(a, \\\nb)\n", "'a\\\nb'\n", "if a:\n  \\\n  b  # c\n")
+  at = each(0..good.size)
+  code = good[..at] + each(" ", "\t", "\u{c}", " \t ", "\u{b}", "\u{a0}") + good[at..]
+  if parse(code).mistake is none { return }
+
+  broken = outline.entries_of(file_of(code)).filter(entry => entry.role == :broken)
+  expect not broken.is_empty() or laid_out(code).any(entry => entry.ends_with("()"))
+
+  // It has to be a mistake still, without what's unsaid at the end of each broken line.
+  heard = lines.rows_of(code).map(row => {
+    said = broken.first_where(entry => row.start <= entry.span().start < row.end)?.span() else row
+    "{code[row.start..said.end]}\n"
+  })
+
+  expect parse(heard.join("")).mistake is not none
+}

@@ -46,6 +46,9 @@ fn Scanner.scan(edit self, text: Str, span: Span) -> Line? {
     }
   }
 
+  // A line seems to end in a backslash only if it does.
+  claim if result is some(kept) and kept.text.end < span.end { text[kept.text.end - 1] != '\\' }
+
   line = text.bytes[..span.end]
   start = line.skip(span.start, blank)
   is_comment = @closer.is_empty() and line.get(start) == '#'

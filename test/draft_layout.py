@@ -120,6 +120,8 @@ def pieces_of(text):
             said, at = row[0].strip(BLANK), row.start() + len(indent_of(row[0]))
             if not said or at in comments:
                 continue
+            if said.endswith("\\"):
+                said = row[0].lstrip(BLANK)
             starts_afresh = width(indent_of(text[row.start() :])) <= width(indent) and said[0] not in ")]}"
             if lines and not places and starts_afresh and can_stop_at(row.start() - 1):
                 following = row.start()

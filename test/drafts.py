@@ -17,7 +17,7 @@ OTHERS = [
     *"a|é = 'ü'; b;|return a  # note:|@a|@a|@(\nb)|if a: b; c|elif c: d|else: e|try: a|except: b|finally: c|def g(): a".split("|"),
     *"case [a]: b|case 1: b|case = 1|match[a]: b|f(a,\n# note\n\nb)|'''a\n# b\n'''|a + \\\n  b||# note|broken_line|empty_block".split("|"),
     *"a b  # note|a = (|f(a,|)|]  # (|b)|'a|f('a|'''a|a \\|\\|a \\ b|@|$|\xa0|end_broken = = 1|a = {1:|'word unquote".split("|"),
-    *"'''\n\\U\n'''|f(a b, '''c:\n# d\n\ne\n''',|'a\\\nb' c".split("|"),
+    *"'''\n\\U\n'''|f(a b, '''c:\n# d\n\ne\n''',|'a\\\nb' c|a + \\ |f(a, \\\t\f|a b \t|a b  # \\ ".split("|"),
 ]
 
 

@@ -18,6 +18,7 @@
 15. If my cursor's line has no comment, no comment adds a phrase to the reading or moves an end word.
 16. I hear the names, numbers, strings and comments that Python reads in my file, whatever its encoding and whichever line names it.
 17. If a draft's strings are all closed, no string's text is heard as code or a comment, and no code as a string.
+18. A mistake in white space is never heard as working code, or trimmed away.
 
 ## Other rules
 - A statement is whatever Python's ast module calls one, at any depth. So an `elif` counts, and an `else`, `except`, `finally`, `case` or decorator doesn't.
@@ -62,6 +63,6 @@
   4. It's a decorator that leads to no unbroken function or class, with only decorators between them.
   5. It's a `match` with anything but unbroken cases directly under it. Its cases are then broken too, even one such as `case [a]: b`, which would be an annotation anywhere else.
 - A piece of the first kind stops early, as README.md's limits say. A comment doesn't count in whether its first line ends in a colon. If the file's strings are all closed, nor does a string, so after one that has such a colon, the piece goes on as any other would.
-- A broken line is said with any comment that's on it. Only spaces, tabs and form feeds are trimmed from it, since other white space may be the mistake.
+- A broken line is said with any comment that's on it. Only spaces, tabs and form feeds are trimmed from it, since other white space may be the mistake. If it ends in a backslash and then only those, they're said too, and are in its range, even in a comment or a string.
 - For the cursor and for reach, a broken line is like a statement, and a broken block's first line is like a header. Neither is counted as a statement. A summary that hides some ends with their number, and it names a broken block "broken block".
 - "Empty block" is said whenever its header is, and isn't counted. A `match` with nothing under it has an empty block too.

@@ -12,8 +12,8 @@ const space_or_tab = ascii_set(" \t")
 
 // A line that's neither blank nor a comment.
 pub data Line {
-  text: Span,  // without the white space around it
-  code: Span,  // the same, without any comment or joining backslash
+  text: Span,  // without the white space around it, unless that follows a backslash
+  code: Span,  // without that white space, or any comment or joining backslash
 }
 
 // `width` has a tab stop every 8 columns. To Python, the count of `characters` has to agree too.
@@ -78,7 +78,11 @@ fn Scanner.scan(edit self, text: Str, span: Span) -> Line? {
   }
 
   if start == line.size or is_comment { return none }
-  Line { text: trimmed(line, start, line.size), code: trimmed(line, start, at) }
+
+  // White space after a backslash may be the mistake, so it has to be heard.
+  var kept = trimmed(line, start, line.size)
+  if line[kept.end - 1] == '\\' { kept.end = line.size }
+  Line { text: kept, code: trimmed(line, start, at) }
 }
 
 // Each of these two returns how many bytes it has passed.

@@ -58,6 +58,12 @@ test "only Python's white space is trimmed" {
   expect stopped("\t\u{c} \u{a0}a\u{b} \t") == ["\u{a0}a\u{b}"]
 }
 
+test "and not even that after a last backslash" {
+  line = each(`a \ `, "a \\\t\u{c} ", `\ `, `'a\ `, `a b  # \ `)
+  expect stopped(" {line}\nb") == [line]
+  expect stopped(`a \ b `) == [`a \ b`]
+}
+
 test "indentation is measured as Python measures it" {
   expect indent_at("  \t a", 0) == Indent { width: 9, characters: 4 }
   expect indent_at("  \u{c} a", 0) == Indent { width: 1, characters: 1 }

@@ -799,3 +799,15 @@ test "white space after a broken line's last backslash is said" with scenarios {
     )
   )
 }
+
+test "a draft can have both a stray byte in a comment and a real U+FFFD" with scenarios {
+  with_tool(() => {
+    file = concat(["# caf", [0xe9], "\nx = \"\u{fffd}\"\ny = (\n"])
+    expect run_command("- 2 --draft -w", input: file) == CommandResult {
+      stdout: "can't parse line 3, quote apostrophe left paren apostrophe space was never closed"
+        + " unquote.\n"
+        + "here, x gets quote character 65533 unquote.\n"
+        + "broken line, quote y space equals space left paren unquote.\n",
+    }
+  })
+}

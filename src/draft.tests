@@ -111,6 +111,40 @@ test "any other comment may have a stray byte, and any line may have U+FFFD" {
   expect parse("a b \u{fffd}").mistake?.line == 1
 }
 
+table Spot                | before: Str         | after: Str | allows_stray_byte: Bool {
+  comment_line            | "# é"               | "\n"       | true
+  comment_beside_code     | "a = '\u{fffd}'  #" | " \n"      | true
+  comment_in_statement    | "(a,  # "           | "\nb)\n"   | true
+  comment_in_broken_piece | "(a b\n  # "        | "\n)\n"    | true
+  string                  | "a = '"             | "'  # b\n" | false
+  line_of_string          | "'''\n# "           | "\n'''\n"  | false
+  line_of_broken_string   | "a '''\n# "         | "\n'''\n"  | false
+  code                    | "a"                 | "\n"       | false
+  comment_on_broken_line  | "a b  # "           | "\n"       | false
+}
+
+table Filling           | bytes: List<u8>    | is_stray: Bool {
+  replacement_character | [0xef, 0xbf, 0xbd] | false
+  latin_1               | [0xe9]             | true
+  cut_short             | [0xef, 0xbf]       | true
+}
+
+test "a draft is refused for its stray bytes just if one would be in code or a broken line" (
+  spots: List<(Spot, Filling)>,
+  has_mark: Bool,
+) {
+  var file = concat([if has_mark { "\u{feff}$\n" } else { "$\n" }])
+  for (spot, filling) in spots {
+    file.append(concat([spot.before, filling.bytes, spot.after]))
+  }
+
+  if spots.any(((spot, filling)) => filling.is_stray and not spot.allows_stray_byte) {
+    expect parse(file) fails Refusal { .. }
+  } else {
+    expect parse(file).mistake is not none
+  }
+}
+
 test "a draft's declared encoding and line ends are honored" {
   file = parse(concat(["# coding: latin-1\r\n", [0xe9], " b\rc"]))
   expect file.mistake?.span == Span { start: 18, end: 22 }

@@ -53,7 +53,7 @@
 - In a draft, a comment on a broken line gets no phrase of its own, but a comment line between broken lines does. If the draft leaves any string open, a string in a broken piece is taken to stop where that piece does, so a `#` after that begins a comment.
 
 ### In a draft
-- The first phrase gives the line that Python names and its message, and points to that whole line. If Python names no line, or the file can't be decoded, it's refused. A stray byte in a comment is still allowed, unless it's on a broken line, which couldn't then be said.
+- The first phrase gives the line that Python names and its message, and points to that whole line. If Python names no line, or the file can't be decoded, it's refused. A stray byte in a comment is still allowed, unless it's on a broken line, which couldn't then be said. A real U+FFFD is allowed anywhere.
 - The file is split into pieces, which are Python's logical lines. Blank lines and comment lines are passed over, even inside a piece. A line of a string isn't a comment, whatever it begins with.
 - A piece belongs to the nearest broken piece, or header that ends at its colon, that's above it, indented less and not yet ended by a dedent. A tab reaches the next multiple of 8 columns, and as in Python it's never the same indentation as 8 spaces. The one exception is Python's too: on a line that's only a joining backslash, a tab always counts as the spaces that it stands for.
 - A piece is broken if:

@@ -3,7 +3,7 @@
 // - a BrokenLine, whose `codes` are its text
 // - a BrokenBlock, with a first `line` and a `body`
 // - an EmptyBlock, as all that's under a header with nothing under it
-import ./lines { Indent, Line }
+import ./lines { Comment, Indent, Line }
 import ./pieces { Code, Kind, Piece, pieces_of }
 import ./python { Decoded, Python, Refusal }
 import ./source { Source, Span }
@@ -18,28 +18,28 @@ pub fn parse(bytes: [u8]) -> File {
 fn draft_of(bytes: [u8], refusal: Refusal) -> File? {
   line = try refusal.line
   if line < 1 { return none }
-  Decoded { text, has_stray_bytes } = try Python.decode(bytes)
+  Decoded { text, stray_bytes } = try Python.decode(bytes)
+  var file = file_of(text)
+
+  // A stray byte can't be said, so it's allowed only in a comment that isn't on a broken line.
+  if not stray_bytes.all(offset => is_in_comment(file.comments, offset)) { return none }
 
   // After the last line break there's an empty line, which has no row.
   span = lines.rows_of(text).get(line - 1) else Span { start: text.size, end: text.size }
-  var file = file_of(text, has_stray_bytes) catch StrayByte(_) { return none }
   file.mistake = Mistake { line, span, message: refusal.message }
   file
 }
 
-data StrayByte {}
+fn is_in_comment(comments: [Comment], offset: Size) -> Bool {
+  next = comments.partition_point(comment => comment.span.end <= offset)
+  comments.get(next) is some(comment) and comment.span.start <= offset
+}
 
-pub fn file_of(text: Str, has_stray_bytes: Bool = false) -> File {
+pub fn file_of(text: Str) -> File {
   all_pieces = pieces_of(text)
   var nester = Nester { text, pieces: all_pieces, leads_to_definition: definitions_in(all_pieces) }
   var body = List<Node>()
   while nester.at < all_pieces.size { body.append(nester.statements(Indent {})) }
-
-  // A stray byte can't be said, so it's allowed only in a comment that isn't on a broken line.
-  if has_stray_bytes {
-    said = all_pieces.flat_map(piece => piece.lines.map(line => line.code)) + nester.broken_lines
-    if said.any(span => text[span.start..span.end].contains("\u{fffd}")) { fail StrayByte {} }
-  }
 
   // Broken lines are blotted out as strings are, so that a search for syntax never finds theirs.
   File {

@@ -1,8 +1,10 @@
 """The Python side of python.stet. It parses a file, and never runs it."""
 import ast
+import codecs
 import gc
 import io
 import itertools
+import re
 import sys
 import tokenize
 import warnings
@@ -15,6 +17,9 @@ sys.set_int_max_str_digits(0)
 
 # A tree has no cycles, and looking for them in a large one takes longer than parsing it.
 gc.disable()
+
+# This is like "replace", and what it puts in is as long as U+FFFD is in UTF-8.
+codecs.register_error("blank out", lambda error: ("   ", error.end))
 
 LITERALS = (ast.Constant, ast.MatchSingleton)
 
@@ -39,7 +44,9 @@ def decode(file):
         text = text_of(file)
     except (SyntaxError, ValueError, LookupError):
         return None
-    return Decoded(text, text != text_of(file, stray_bytes="ignore"))
+    blanked = text_of(file, stray_bytes="blank out").encode()
+    offsets = (found.start() for found in re.finditer("\ufffd".encode(), text.encode()))
+    return Decoded(text, [offset for offset in offsets if blanked.startswith(b" ", offset)])
 
 
 def with_line_feeds(file):

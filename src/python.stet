@@ -21,8 +21,10 @@ pub data Refusal { message: Text, line: Int? }
 
 pub type Answer = parsed(Parsed) | refused(Refusal)
 
-// A file's text, as in Parsed. If it has stray bytes that aren't UTF-8, U+FFFD stands for them.
-pub data Decoded { text: Text, has_stray_bytes: Bool }
+pub data Decoded {
+  text: Text,               // as in Parsed
+  stray_bytes: List<Size>,  // the offset of each U+FFFD that stands for bytes that aren't UTF-8
+}
 
 pub port Python {
   parse(file: [u8]) readonly -> Answer

@@ -22,6 +22,7 @@ fn draft_of(bytes: [u8], refusal: Refusal) -> File? {
   var file = file_of(text)
 
   // A stray byte can't be said, so it's allowed only in a comment that isn't on a broken line.
+  // If a line's first is in one, so are the rest.
   if not stray_bytes.all(offset => is_in_comment(file.comments, offset)) { return none }
 
   // After the last line break there's an empty line, which has no row.

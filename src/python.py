@@ -1,6 +1,5 @@
 """The Python side of python.stet. It parses a file, and never runs it."""
 import ast
-import codecs
 import gc
 import io
 import itertools
@@ -18,10 +17,8 @@ sys.set_int_max_str_digits(0)
 # A tree has no cycles, and looking for them in a large one takes longer than parsing it.
 gc.disable()
 
-# This is like "replace", and what it puts in is as long as U+FFFD is in UTF-8.
-codecs.register_error("blank out", lambda error: ("   ", error.end))
-
 LITERALS = (ast.Constant, ast.MatchSingleton)
+REPLACEMENT = "\ufffd".encode()
 
 
 def parse(file):
@@ -44,9 +41,12 @@ def decode(file):
         text = text_of(file)
     except (SyntaxError, ValueError, LookupError):
         return None
-    blanked = text_of(file, stray_bytes="blank out").encode()
-    offsets = (found.start() for found in re.finditer("\ufffd".encode(), text.encode()))
-    return Decoded(text, [offset for offset in offsets if blanked.startswith(b" ", offset)])
+    if text == text_of(file, stray_bytes="ignore"):
+        return Decoded(text, [])
+
+    # Only UTF-8 can have stray bytes. Masking each real U+FFFD leaves the others at their offsets.
+    masked = text_of(file.replace(REPLACEMENT, b"???")).encode()
+    return Decoded(text, [found.start() for found in re.finditer(REPLACEMENT + b".*", masked)])
 
 
 def with_line_feeds(file):

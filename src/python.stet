@@ -21,10 +21,9 @@ pub data Refusal { message: Text, line: Int? }
 
 pub type Answer = parsed(Parsed) | refused(Refusal)
 
-pub data Decoded {
-  text: Text,               // as in Parsed
-  stray_bytes: List<Size>,  // the offset of each U+FFFD that stands for bytes that aren't UTF-8
-}
+// A file's text, as in Parsed. If it has stray bytes that aren't UTF-8, U+FFFD stands for them, and
+// `stray_bytes` has the offset of the first on each line.
+pub data Decoded { text: Text, stray_bytes: List<Size> }
 
 pub port Python {
   parse(file: [u8]) readonly -> Answer

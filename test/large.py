@@ -6,7 +6,7 @@ import checks
 
 
 def words_of(text, *arguments):
-    return [phrase.words for phrase in checks.reading_of(text.encode(), *arguments)]
+    return [phrase.words for phrase in checks.reading_of(text.encode(errors="surrogateescape"), *arguments)]
 
 
 def times_heard(word, text):
@@ -52,5 +52,9 @@ for line in "(", "value = compute(alpha, beta, gamma,", "if compute(alpha, beta:
     assert broken_lines_in(f"{line}\n" * 10_000) == 10_000
 assert broken_lines_in("value = compute(alpha, beta,\n" * 5000 + "a b)\n" * 5000) == 10_000
 assert broken_lines_in("a b\n" + "def f(a):\n    if a:\n        return g(a.b, 1) * (2 + c)\n" * 3333) == 1
+assert broken_lines_in("def f():\n    '''\n    C:\\Users\n    '''\n    return 1\n" * 2000) == 6000
+assert broken_lines_in("a '''\n" + "# b\nimport c\n" * 5000 + "'''\n") == 10_002
+assert broken_lines_in("if a:\n    if b:\n" + "\tc\n\td + \\ \n" * 5000) == 10_000
+assert broken_lines_in("a b\n" + "c = '\ufffd'  # caf\udce9\n" * 10_000) == 1
 assert broken_lines_in("a b\nif a: b\n" + "elif a: b\n" * 10_000) == 1
 assert broken_lines_in("".join(" " * depth + "f(:\n" for depth in range(10_000))) == 10_000

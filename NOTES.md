@@ -58,11 +58,11 @@
 - A piece belongs to the nearest broken piece, or header that ends at its colon, that's above it, indented less and not yet ended by a dedent. A tab reaches the next multiple of 8 columns, and as in Python it's never the same indentation as 8 spaces. The one exception is Python's too: on a line that's only a joining backslash, a tab always counts as the spaces that it stands for.
 - A piece is broken if:
   1. Python's parser wouldn't accept it anywhere. So `return` outside a function isn't broken.
-  2. It's indented differently from its block's first piece, or at all at the top level. Or it would be indented no further than the piece that it belongs to, were each tab one column. It then stays in that block, but doesn't count as the block's first piece.
+  2. It's indented differently from its block's first piece, or at all at the top level. Or it would be indented no further than the piece that it belongs to, were each tab one column. One that's broken for that last reason stays in its block, but doesn't count as the block's first piece.
   3. It's an `elif`, `else`, `except`, `finally` or `case` that can't continue an unbroken statement there. That has to be the one just before it in its block, with no broken piece between them. A `try` can't have an `else` before an `except`, or both `except` and `except*`.
   4. It's a decorator that leads to no unbroken function or class, with only decorators between them.
   5. It's a `match` with anything but unbroken cases directly under it. Its cases are then broken too, even one such as `case [a]: b`, which would be an annotation anywhere else.
-- A piece of the first kind stops early, as README.md's limits say. A comment doesn't count in whether its first line ends in a colon. If the file's strings are all closed, nor does a string, so after one that has such a colon, the piece goes on as any other would.
+- A piece of the first kind stops early, as README.md's limits say. A comment doesn't count in whether its first line ends in a colon. If the file's strings are all closed, a colon inside one doesn't count either, so the piece doesn't stop just because that string has ended.
 - A broken line is said with any comment that's on it. Only spaces, tabs and form feeds are trimmed from it, since other white space may be the mistake. If it ends in a backslash and then only those, they're said too, and are in its range, even in a comment or a string.
 - For the cursor and for reach, a broken line is like a statement, and a broken block's first line is like a header. Neither is counted as a statement. A summary that hides some ends with their number, and it names a broken block "broken block".
 - "Empty block" is said whenever its header is, and isn't counted. A `match` with nothing under it has an empty block too.

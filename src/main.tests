@@ -811,3 +811,128 @@ test "a draft can have both a stray byte in a comment and a real U+FFFD" with sc
     }
   })
 }
+
+test "a group is said only where the operators would bind differently without it" with scenarios {
+  with_tool(
+    () => expect_reading(
+      "-w -d full",
+      [
+        "(a + b) * c",
+        "a + (b * c)",
+        "a - (b - c)",
+        "((a - b)) - c",
+        "(-a) ** b",
+        "f(x) + 1",
+        "f(x + 1)",
+      ],
+      [
+        "here, group a plus b end group times c.",
+        "a plus b times c.",
+        "a minus group b minus c.",
+        "a minus b minus c.",
+        "group negative a end group power b.",
+        "f of x end call plus 1.",
+        "f of x plus 1.",
+      ],
+    )
+  )
+}
+
+test "a long statement names a part, or goes on in another phrase" with scenarios {
+  with_tool(
+    () => expect_printed(
+      "1",
+      ["x = f(a+b+c) + g(a+b+c) + d", "a+b+c+d+e+f+g+h+i+j+k+l"],
+      [
+        "1:1-1:28\there, x gets part 1 plus g of a plus b plus c end call plus d.",
+        "1:5-1:13\twhere part 1 is f of a plus b plus c.",
+        "2:1-2:20\ta plus b plus c plus d plus e plus f plus g plus h plus i plus j.",
+        "2:20-2:24\tcontinuing plus k plus l.",
+      ],
+    )
+  )
+}
+
+test "the branches before the cursor's are summarized apart from the first block" with scenarios {
+  with_tool(
+    () => expect_printed(
+      "8:8 -r 0",
+      ["if a:", "    b", "elif c:", "    d", "elif e:", "    f", "else:", "    é; h", "i"],
+      [
+        "1:1-1:6\tif a.",
+        "2:5-2:6\t1 statement left out.",
+        "3:1-6:6\t4 statements left out, in 2 branches.",
+        "7:1-7:6\telse.",
+        "8:5-8:6\té.",
+        "8:8-8:9\there, h.",
+        "1:1-8:9\tend if.",
+        "9:1-9:2\t1 statement left out.",
+      ],
+    )
+  )
+}
+
+test "a comment that's level with the else below it is heard inside the if" with scenarios {
+  with_tool(
+    () => expect_printed(
+      "4 -w",
+      ["if a:", "    for x in xs:", "        b()", "# too small", "else:", "    c()"],
+      [
+        "if a.",
+        "for each x from xs.",
+        "b called.",
+        "end for.",
+        "comment, quote too small unquote.",
+        "here, else.",
+        "c called.",
+      ],
+    )
+  )
+}
+
+test "a comment is said in a file with no statements" with scenarios {
+  with_tool(
+    () => expect_printed("1 -w", ["# to do"], ["comment, quote to do unquote.", "no statements."])
+  )
+}
+
+test "a position that's two columns past the end of its line is refused" with scenarios {
+  with_tool(() => {
+    expect run_command("- 1:7", input: "x = 1\n")
+      == CommandResult { exit_code: 2, stderr: "aloud: the file has no position 1:7\n" }
+  })
+}
+
+test "a summary hides a comment's block, an f-string a number's base, and prose its commas"
+    with scenarios {
+  with_tool(
+    () => expect_printed(
+      "3 -w -r 0",
+      ["def f():", "    a", "    # note", `y = 0o777, f"{0o777}", "SELECT a, b FROM t"`],
+      [
+        "2 statements left out, including function f.",
+        "comment, quote note unquote.",
+        "here, y gets 0o777 comma formatted inserting 511 end formatted comma"
+          + " quote SELECT a b FROM t unquote.",
+      ],
+    )
+  )
+}
+
+test "a broken piece goes on by its indentation after a closed string" with scenarios {
+  with_tool(
+    () => expect_draft(
+      "4 -w",
+      [`x = = f("""Usage:`, `go""",`, "    b)", "y = 1"],
+      [
+        "can't parse line 1, quote invalid syntax unquote.",
+        "broken block, quote x space equals space equals space f left paren double quote"
+          + " repeated 3 Usage colon unquote.",
+        "broken line, quote go double quote repeated 3 comma unquote.",
+        "broken line, quote b right paren unquote.",
+        "end broken.",
+        "here, y gets 1.",
+      ],
+    )
+  )
+}

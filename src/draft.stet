@@ -1,14 +1,10 @@
 // Puts the pieces of a file that doesn't parse together by their indentation. The tree is like
-// Python's, but a block can also hold three kinds of node that Python doesn't have:
-// - a BrokenLine, whose `codes` are its text
-// - a BrokenBlock, with a first `line` and a `body`
-// - an EmptyBlock, as all that's under a header with nothing under it
+// Python's, but it can also have broken lines and empty blocks, as syntax.Origin says.
 import ./lines { Comment, Indent, Line }
 import ./pieces { Code, Kind, Piece, pieces_of }
 import ./python { Decoded, Python, Refusal }
 import ./source { Source, Span }
-import ./strings
-import ./syntax { File, Mistake, Node }
+import ./syntax { File, Mistake, Node, Origin }
 
 // Fails as syntax.parse does, but only if Python names no line or the file can't be decoded.
 pub fn parse(bytes: [u8]) -> File {
@@ -45,7 +41,7 @@ pub fn file_of(text: Str) -> File {
   // Broken lines are blotted out as strings are, so that a search for syntax never finds theirs.
   File {
     source: Source.new(text, nester.strings + nester.broken_lines),
-    module: new_node("Module", Span { start: 0, end: text.size }, body),
+    module: Node { ..new_node(:python, Span { start: 0, end: text.size }, body), kind: "Module" },
     comments: lines.comments_in(text, nester.broken_lines),
   }
 }
@@ -123,22 +119,14 @@ fn Nester.broken(edit self) -> Node {
   @end = piece.lines[piece.lines.size - 1].text.end
   @broken_lines.append(piece.lines.map(line => line.text))
 
-  var first = broken_line(@text, piece.lines[0])
-  body = piece.lines[1..].map(line => broken_line(@text, line)) + @block_under(piece)
-  if body.is_empty() { return first }
-
-  first.field = "line"
-  span = Span { start: first.span.start, end: @end }
-  new_node("BrokenBlock", span, [first] + body)
+  later_lines = piece.lines[1..].map(line => new_node(:broken_line(line.text), line.text, []))
+  body = later_lines + @block_under(piece)
+  first = piece.lines[0].text
+  new_node(:broken_line(first), Span { start: first.start, end: @end }, body)
 }
 
-fn broken_line(text: Str, line: Line) -> Node {
-  codes = strings.codes_of(text[line.text.start..line.text.end])
-  Node { ..new_node("BrokenLine", line.text, []), codes }
-}
-
-fn new_node(kind: Str, span: Span, take children: List<Node>) -> Node {
-  Node { kind, field: "body", span, text: "", codes: [], children }
+fn new_node(origin: Origin, span: Span, take children: List<Node>) -> Node {
+  Node { kind: "", field: "body", span, text: "", codes: [], children, origin }
 }
 
 // Takes an unbroken piece, and nothing that's under it.
@@ -156,7 +144,7 @@ fn Nester.clause(edit self, code: Code) -> List<Node> {
   if not code.ends_at_colon { return nodes }
 
   var block = @block_under(header)
-  if block.is_empty() { block.push(new_node("EmptyBlock", code.span, [])) }
+  if block.is_empty() { block.push(new_node(:empty_block, code.span, [])) }
 
   // An `else` or a `finally` has no node of its own.
   if code.kind is :else_block | :finally and code.kind.field is some(field) {
@@ -236,7 +224,7 @@ fn Nester.has_only_cases(self) -> Bool {
 fn Nester.with_cases(edit self, code: Code) -> Node {
   header = @pieces[@at]
   var node = @unbroken(code).remove(0)
-  if not @is_under(header, @at) { node.children.push(new_node("EmptyBlock", code.span, [])) }
+  if not @is_under(header, @at) { node.children.push(new_node(:empty_block, code.span, [])) }
   while @is_under(header, @at) {
     case = @pieces[@at].case else panic("has_only_cases has checked these pieces")
     node.children.append(@clause(case))

@@ -148,7 +148,7 @@ test "a draft is refused for its stray bytes just if one would be in code or a b
 test "a draft's declared encoding and line ends are honored" {
   file = parse(concat(["# coding: latin-1\r\n", [0xe9], " b\rc"]))
   expect file.mistake?.span == Span { start: 18, end: 22 }
-  expect file.module.child("body").codes == [0xe9, 32, 98]
+  expect outline.entries_of(file)[0].content is :broken_line(line) and line.text == "é b"
 }
 
 fn comments(code: Str) -> List<Text> { file_of(code).comments.map(comment => comment.text) }
@@ -203,9 +203,14 @@ fn Token.text(self) -> Text {
   }
 }
 
-fn has_at(node: Node, kind: Str, offset: Int) -> Bool {
-  (node.kind == kind and node.span.start <= offset < node.span.end)
-    or node.children.any(child => has_at(child, kind, offset))
+fn is_on_broken_line(node: Node, offset: Int) -> Bool {
+  (node.origin is :broken_line(line) and line.start <= offset < line.end)
+    or node.children.any(child => is_on_broken_line(child, offset))
+}
+
+fn is_in_constant(node: Node, offset: Int) -> Bool {
+  (node.kind == "Constant" and node.span.start <= offset < node.span.end)
+    or node.children.any(child => is_in_constant(child, offset))
 }
 
 test "if its strings are closed, none is taken for code or a comment, and no code for a string" (
@@ -215,8 +220,8 @@ test "if its strings are closed, none is taken for code or a comment, and no cod
   file = file_of(code)
   expect file.comments.all(comment => not comment.text.has('s'))
   for offset, byte in code.bytes {
-    if byte is 'c' | 's' and not has_at(file.module, "BrokenLine", offset) {
-      expect has_at(file.module, "Constant", offset) == (byte == 's')
+    if byte is 'c' | 's' and not is_on_broken_line(file.module, offset) {
+      expect is_in_constant(file.module, offset) == (byte == 's')
     }
   }
 }

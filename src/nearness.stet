@@ -57,9 +57,19 @@ pub spec fn is_within_reach(source: Source, entry: Entry, center: Entry, reach: 
     and source.line_of(end_of(entry)) >= source.line_of(start_of(center)) - limit
 }
 
-spec fn start_of(entry: Entry) -> Size { entry.terms[0].span.start }
+spec fn start_of(entry: Entry) -> Size {
+  match entry.content {
+    :code(terms) => terms[0].span.start
+    :broken_line(line) => line.span.start
+  }
+}
 
-spec fn end_of(entry: Entry) -> Size { entry.terms[entry.terms.size - 1].span.end }
+spec fn end_of(entry: Entry) -> Size {
+  match entry.content {
+    :code(terms) => terms[terms.size - 1].span.end
+    :broken_line(line) => line.span.end
+  }
+}
 
 fn lines_between(source: Source, a: Span, b: Span) -> Int {
   max(

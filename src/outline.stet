@@ -22,16 +22,28 @@ pub table Role | is_statement: Bool | is_branch: Bool {
 // of that header's indentation.
 pub data Block { word: Text, name: Text?, span: Span, indent: Int }
 
+// Any decorators, and then a statement or a header.
+pub type Terms = List<Term> where it.size > 0
+
+pub data BrokenLine { span: Span, text: Text }
+
+pub type Content = code(Terms) | broken_line(BrokenLine)
+
 pub data Entry {
   role: Role,
-  depth: Size,        // how many blocks it's in. A branch has the depth of its first header
-  parent: Size?,      // the header of the block that it's in, or for a branch, its first header
-  terms: List<Term>,  // any decorators, and then the statement or header. A broken line is a string
+  depth: Size,    // how many blocks it's in. A branch has the depth of its first header
+  parent: Size?,  // the header of the block that it's in, or for a branch, its first header
+  content: Content,
   opens: Block?,
   has_empty_block: Bool = false,
-} where terms.size > 0
+} where (role == :broken) == (content is :broken_line(_))
 
-pub fn Entry.span(self) -> Span { @terms[0].span.through(@terms[@terms.size - 1].span) }
+pub fn Entry.span(self) -> Span {
+  match @content {
+    :code(terms) => terms[0].span.through(terms[terms.size - 1].span)
+    :broken_line(line) => line.span
+  }
+}
 
 // Where the entries that are being added belong.
 data Place { depth: Size, parent: Size? }
@@ -52,30 +64,58 @@ fn add_block(source: Source, nodes: [Node], place: Place, edit entries: List<Ent
   for node in nodes {
     invariant is_nested(entries) and adds_within(old entries, entries, 2 * place.depth)
 
-    if node.kind == "EmptyBlock" { continue }
-    Place { depth, parent } = place
-    role: Role = if node.kind is "BrokenLine" | "BrokenBlock" { :broken } else { :statement }
-    if block_word(node.kind) is not some(word) {
-      term = if role == :broken { broken_line(node) } else { simple_statement(source, node) }
-      entries.push(Entry { role, depth, parent, terms: [term], opens: none })
-      continue
+    entry = if node.origin is :broken_line(line) {
+      broken_entry(source, node, line, place)
+    } else {
+      statement_entry(source, node, place)
     }
 
-    terms = decorators(source, node) + [first_header(source, node)]
-    span = terms[0].span.through(node.span)
-    indent = source.indent_of(span.start)
-    opens = Block { word, name: node.optional("name")?.text, span, indent }
-    first = Place { depth, parent: entries.size }
-    body = node.list("body")
-    entries.push(Entry { role, depth, parent, terms, opens, has_empty_block: is_empty_block(body) })
-    add_block(source, body, Place { ..first, depth: depth + 1 }, edit entries)
+    is_header = entry.opens is not none
+    first = Place { depth: place.depth, parent: entries.size }
+    entries.push(entry)
+    if not is_header { continue }
+
+    if node.block("body") is some(body) {
+      add_block(source, body, Place { ..first, depth: place.depth + 1 }, edit entries)
+    }
+
     add_branches(source, node, first, edit entries)
   }
 }
 
-fn broken_line(node: Node) -> Term { terms.atom(node.span, :string(node.codes)) }
+// The entry for a simple statement, or for a compound one's first header.
+fn statement_entry(source: Source, node: Node, place: Place) -> Entry {
+  Place { depth, parent } = place
+  word = block_word(node.kind) else {
+    term = simple_statement(source, node)
+    return Entry { role: :statement, depth, parent, content: :code([term]), opens: none }
+  }
 
-fn is_empty_block(body: [Node]) -> Bool { body is [only] and only.kind == "EmptyBlock" }
+  terms = decorators(source, node) + [first_header(source, node)]
+  opens = block_of(source, node, word, terms[0].span)
+  has_empty_block = node.block("body") is some([])
+  Entry { role: :statement, depth, parent, content: :code(terms), opens, has_empty_block }
+}
+
+// A broken line opens a block if anything is under it.
+fn broken_entry(source: Source, node: Node, line: Span, place: Place) -> Entry {
+  Entry {
+    role: :broken,
+    depth: place.depth,
+    parent: place.parent,
+    content: :broken_line(BrokenLine { span: line, text: source.text_in(line) }),
+    opens: if node.children.is_empty() { none } else { block_of(source, node, "broken", line) },
+  }
+}
+
+fn block_of(source: Source, node: Node, word: Str, first: Span) -> Block {
+  Block {
+    word,
+    name: node.optional("name")?.text,
+    span: first.through(node.span),
+    indent: source.indent_of(first.start),
+  }
+}
 
 fn block_word(kind: Str) -> Str? {
   match kind {
@@ -87,7 +127,6 @@ fn block_word(kind: Str) -> Str? {
     "With" | "AsyncWith" => "with"
     "Try" | "TryStar" => "try"
     "Match" => "match"
-    "BrokenBlock" => "broken"
     else => none
   }
 }
@@ -101,28 +140,30 @@ fn add_branches(source: Source, node: Node, place: Place, edit entries: List<Ent
     invariant is_nested(entries) and adds_within(old entries, entries, 2 * place.depth + 1)
 
     header = header_at(source, next_keyword(source, "case", entries), case_links(source, case))
-    add_branch(source, :branch, header, case.list("body"), place, edit entries)
+    add_branch(source, :branch, header, body_of(case), place, edit entries)
   }
 
   for handler in node.list("handlers") {
     caught = caught_by(source, handler, is_star: node.kind == "TryStar")
     header = header_at(source, handler.span.start, [link(:except_block, caught)])
-    add_branch(source, :branch, header, handler.list("body"), place, edit entries)
+    add_branch(source, :branch, header, body_of(handler), place, edit entries)
   }
 
   if node.list("orelse") is [elif] and source.starts_with(elif.span, "elif") and elif.kind == "If" {
     header = header_at(source, elif.span.start, [link(:elif_block, field(source, elif, "test"))])
-    add_branch(source, :elif, header, elif.list("body"), place, edit entries)
+    add_branch(source, :elif, header, body_of(elif), place, edit entries)
     return add_branches(source, elif, place, edit entries)
   }
 
   for (keyword, field_name) in [(Operator.else_block, "orelse"), (:finally_block, "finalbody")] {
-    if node.list(field_name).is_empty() { continue }
+    body = node.block(field_name) else continue
     start = next_keyword(source, keyword.words, entries)
     header = header_at(source, start, [link(keyword, silence_at(start))])
-    add_branch(source, :branch, header, node.list(field_name), place, edit entries)
+    add_branch(source, :branch, header, body, place, edit entries)
   }
 }
+
+fn body_of(branch: Node) -> [Node] { branch.block("body") else panic("every branch has a block") }
 
 fn add_branch(
   source: Source,
@@ -141,9 +182,9 @@ fn add_branch(
     role,
     depth: place.depth,
     parent: place.parent,
-    terms: [header],
+    content: :code([header]),
     opens: none,
-    has_empty_block: is_empty_block(body),
+    has_empty_block: body.is_empty(),
   })
 
   add_block(source, body, inside, edit entries)
@@ -169,7 +210,6 @@ fn decorators(source: Source, node: Node) -> List<Term> {
 }
 
 fn first_header(source: Source, node: Node) -> Term {
-  if node.kind == "BrokenBlock" { return broken_line(node.child("line")) }
   start = node.span.start
   header_at(source, start, match node.kind {
     "FunctionDef" => function_links(source, :function, node)

@@ -1,9 +1,14 @@
 import ./syntax
 import ./wording
 
+pub fn terms_of(entry: Entry) -> Terms {
+  :code(terms) = entry.content else panic("the test's code has no broken line")
+  terms
+}
+
 // Gives each entry as its source and its words, indented by its depth.
 fn laid_out(code: Str) -> List<Text> {
-  entries_of(syntax.parse(code)).flat_map(entry => entry.terms.map(term => {
+  entries_of(syntax.parse(code)).flat_map(entry => terms_of(entry).map(term => {
     "{" ".repeat(entry.depth)}{code[term.span.start..term.span.end]} {wording.words_of(term, :full)}"
   }))
 }

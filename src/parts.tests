@@ -7,7 +7,8 @@ const small = Limits { part: 5, phrase: 7, smallest_part: 3 }
 
 // Gives each phrase of a statement as its source and its words.
 fn phrases(code: Str, limits: Limits = small) -> List<Text> {
-  split(outline.entries_of(syntax.parse(code))[0].terms[0], limits).map(piece => {
+  entry = outline.entries_of(syntax.parse(code))[0]
+  split(outline.terms_of(entry)[0], limits).map(piece => {
     "{code[piece.term.span.start..piece.term.span.end]}: {wording.words_of_piece(piece, :full)}"
   })
 }

@@ -9,7 +9,7 @@ import ./lines { Comment }
 import ./listener { Links, Shape, blank, blank_links, shape_of }
 import ./nearness
 import ./nesting { encloses }
-import ./outline { Block, Entry }
+import ./outline { Block, BrokenLine, Entry, Terms }
 import ./parts { Piece }
 import ./rejoining { gathered, joined, rejoined, restored, restored_links }
 import ./source { Source, Span }
@@ -218,8 +218,8 @@ fn phrases_of_entry(entry: Entry, detail: Detail, is_here: Bool) -> List<Phrase>
 
 fn unmarked_phrases(entry: Entry, detail: Detail) -> List<Phrase> {
   // Code has each term's phrases, and nothing more unless its block is empty.
-  claim if entry.role != :broken {
-    spec said = entry.terms.flat_map(term => phrases_of(term, detail))
+  claim if entry.content is :code(terms) {
+    spec said = terms.flat_map(term => phrases_of(term, detail))
     if entry.has_empty_block {
       result.size == said.size + 1
         and result[..said.size] == said
@@ -232,24 +232,31 @@ fn unmarked_phrases(entry: Entry, detail: Detail) -> List<Phrase> {
   // Whatever the detail, a broken line is said to be broken, and then all its text is quoted.
   claim if entry.role == :broken {
     result is [phrase]
-      and entry.terms[0].form is :atom(:string(codes))
+      and entry.content is :broken_line(line)
       and phrase.words
         == (if entry.opens is none { "broken line, ".bytes } else { "broken block, ".bytes })
-          + strings.say_string(codes, :full)
+          + strings.say_string(strings.codes_of(line.text), :full)
   }
 
-  if entry.role == :broken {
-    :atom(:string(codes)) = entry.terms[0].form else panic("a broken line is a string")
-    label: Str = if entry.opens is none { "broken line" } else { "broken block" }
-    return [Phrase { span: entry.span(), words: "{label}, {strings.say_string(codes, :full)}" }]
+  match entry.content {
+    :code(terms) => code_phrases(terms, entry.has_empty_block, detail)
+    :broken_line(line) => [broken_phrase(line, opens_block: entry.opens is not none)]
   }
+}
 
-  var phrases = entry.terms.flat_map(term => phrases_of(term, detail))
-  if entry.has_empty_block {
-    phrases.push(Phrase { span: entry.terms[entry.terms.size - 1].span, words: "empty block" })
+fn code_phrases(terms: Terms, has_empty_block: Bool, detail: Detail) -> List<Phrase> {
+  var phrases = terms.flat_map(term => phrases_of(term, detail))
+  if has_empty_block {
+    phrases.push(Phrase { span: terms[terms.size - 1].span, words: "empty block" })
   }
 
   phrases
+}
+
+fn broken_phrase(line: BrokenLine, opens_block: Bool) -> Phrase {
+  label: Str = if opens_block { "broken block" } else { "broken line" }
+  text = strings.say_string(strings.codes_of(line.text), :full)
+  Phrase { span: line.span, words: "{label}, {text}" }
 }
 
 // At normal and full detail, two statements whose phrases have the same words have the same

@@ -3,7 +3,13 @@ import ./lines { Comment }
 import ./python { Item, Parsed, Python }
 import ./source { Source, Span }
 
-// Apart from `children`, the fields are those of a python.Item.
+// A draft's blocks can hold two things that Python's can't. Neither has a `kind`.
+pub type Origin =
+  | python
+  | broken_line(Span)  // that one line. Its node's span and "body" take in all that's under it
+  | empty_block        // holds a block's place, or an `else` with nothing under it would be lost
+
+// Apart from `children` and `origin`, the fields are those of a python.Item.
 pub data Node {
   kind: Text,
   field: Text,
@@ -11,6 +17,7 @@ pub data Node {
   text: Text,
   codes: List<u32>,
   children: List<Node>,
+  origin: Origin = :python,
 }
 
 // What Python says about a draft. `span` is the whole of that line.
@@ -85,4 +92,12 @@ pub fn Node.child(self, field: Str) -> read Node {
 pub fn Node.list(self, field: Str) -> [Node] {
   first = @children.find_where(child => child.field == field) else @children.size
   @children[first..first + @children.count(child => child.field == field)]
+}
+
+// Returns what's in one of a statement's blocks, or none if it has no such block. Only a draft's
+// can be empty.
+pub fn Node.block(self, field: Str) -> [Node]? {
+  nodes = @list(field)
+  first = try nodes.first()
+  if first.origin is :empty_block { nodes[..0] } else { nodes }
 }

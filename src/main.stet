@@ -8,7 +8,7 @@ import system
 import ./detail { Detail }
 import ./draft
 import ./python { Refusal }
-import ./reading { Request }
+import ./reading { Request, reading_of }
 import ./script { script_of }
 import ./source { Position }
 import ./syntax { File }
@@ -55,19 +55,18 @@ fn file_of(bytes: [u8], is_draft: Bool) -> File {
   if is_draft { draft.parse(bytes) } else { syntax.parse(bytes) }
 }
 
-fn script_for(bytes: [u8], options: Options) -> Text {
+fn output_for(bytes: [u8], options: Options) -> Text {
   // It's the reading of these bytes, from the position and at the detail that were asked for.
   claim if succeeds {
     any file_of(given, is_draft) returned file {
       given == bytes
         and is_draft == options.draft
-        and any script_of(scripted, request, has_positions) returned script {
-          scripted == file
+        and any reading_of(read_file, request) returned whole {
+          read_file == file
             and file.source.offset_of(options.position) == request.offset
             and request.detail == options.detail
             and request.reach == (options.reach else options.detail.reach)
-            and has_positions != options.words_only
-            and result == script
+            and result == script_of(file.source, whole, has_positions: not options.words_only)
         }
     }
   }
@@ -76,7 +75,7 @@ fn script_for(bytes: [u8], options: Options) -> Text {
   offset = file.source.offset_of(options.position) else fail OutsideFile {}
   reach = options.reach else options.detail.reach
   request = Request { offset, detail: options.detail, reach }
-  script_of(file, request, has_positions: not options.words_only)
+  script_of(file.source, reading_of(file, request), has_positions: not options.words_only)
 }
 
 fn refusal_message(refusal: Refusal) -> Text {
@@ -95,7 +94,7 @@ fn main() -> u8 {
 
   // Unless it was only asked for help, success means that it printed that reading and nothing else.
   claim if result == 0 {
-    cli.read<Options> failed _ or any script_for(bytes, options) returned script {
+    cli.read<Options> failed _ or any output_for(bytes, options) returned script {
       io.printed() == script.bytes
         and any cli.read<Options>(_, _, _, _, _) returned asked { identical(asked, options) }
         and any io.Reader.read_all(_, _) returned contents { contents == bytes }
@@ -104,7 +103,7 @@ fn main() -> u8 {
 
   options = cli.read<Options>("aloud") catch e { return cli.report(e) }
   bytes = io.reader_or_stdin(options.file.path()).read_all() catch e { return report(2, "{e}") }
-  script = script_for(bytes, options) catch e {
+  script = output_for(bytes, options) catch e {
     return match e {
       Refusal(refusal) => report(1, refusal_message(refusal))
       OutsideFile(_) => report(2, "the file has no position {options.position}")

@@ -15,7 +15,7 @@ import ./rejoining { gathered, joined, rejoined, restored, restored_links }
 import ./source { Source, Span }
 import ./strings
 import ./summaries { Stretch }
-import ./syntax { File }
+import ./syntax { File, Mistake }
 import ./terms { Term }
 import ./wording
 
@@ -28,15 +28,74 @@ pub data Aside { ending: Ending?, phrase: Phrase }
 // it, and then the end of any blocks that it isn't in.
 pub data Passage { stretch: Stretch, aside: Aside?, ending: Ending?, phrases: List<Phrase> }
 
-// `last_aside` is for a comment that no entry follows.
-pub data Reading { passages: List<Passage>, last_aside: Aside? }
+// All that's said for a file, in order.
+pub data Reading {
+  mistake: Phrase? = none,  // why Python can't parse a draft
+  passages: List<Passage>,
+  last_aside: Aside?,             // a comment that no entry follows
+  no_statements: Phrase? = none,  // said if there are no passages
+}
 
 pub data Request { offset: Size, detail: Detail, reach: Int? }
 
-pub fn read(source: Source, entries: [Entry], comment: Comment?, request: Request) -> Reading {
-  require not entries.is_empty()
+pub fn reading_of(file: File, request: Request) -> Reading {
+  // It reads this file's entries and the comment on the cursor's line, for this request.
+  claim any outline.entries_of(given) returned laid_out {
+    given == file and any read_entries(source, read_out, chosen, asked) returned whole {
+      (source, read_out, asked) == (file.source, laid_out, request)
+        and chosen == nearness.comment_on_line(file.source, file.comments, request.offset)
+        and result.passages == whole.passages
+        and result.last_aside == whole.last_aside
+    }
+  }
+
+  // A draft's says that it doesn't parse, and no other file's does.
+  claim if file.mistake is some(mistake) {
+    result.mistake == mistake_phrase(mistake)
+  } else {
+    result.mistake is none
+  }
+
+  // Only a file with no entries is said to have no statements.
+  claim if result.passages.is_empty() {
+    result.no_statements is some(phrase) and phrase.words == "no statements"
+  } else {
+    result.no_statements is none
+  }
+
+  entries = outline.entries_of(file)
+  comment = nearness.comment_on_line(file.source, file.comments, request.offset)
+  var whole = read_entries(file.source, entries, comment, request)
+  whole.mistake = file.mistake.map(mistake => mistake_phrase(mistake))
+  whole.no_statements = if whole.passages.is_empty() {
+    Phrase { span: file.module.span, words: "no statements" }
+  } else {
+    none
+  }
+
+  whole
+}
+
+fn mistake_phrase(mistake: Mistake) -> Phrase {
+  // It gives the line's number, and all of Python's message.
+  claim result.span == mistake.span
+  claim result.words
+    == "can't parse line ".bytes
+      + signed_decimal(mistake.line)
+      + ", "
+      + strings.say_string(strings.codes_of(mistake.message), :full)
+
+  message = strings.say_string(strings.codes_of(mistake.message), :full)
+  Phrase { span: mistake.span, words: "can't parse line {mistake.line}, {message}" }
+}
+
+fn read_entries(source: Source, entries: [Entry], comment: Comment?, request: Request) -> Reading {
   proved require nesting.is_nested(entries)
-  spec cursor = nearness.focus_of(source, entries, request.offset)
+  spec cursor = if entries.is_empty() {
+    0
+  } else {
+    nearness.focus_of(source, entries, request.offset)
+  }
 
   // Each entry is in exactly one passage, in order.
   claim summaries.covers(result.passages.map(passage => passage.stretch), entries.size)
@@ -78,6 +137,8 @@ pub fn read(source: Source, entries: [Entry], comment: Comment?, request: Reques
     == if comment is none { 0 } else { 1 }
   claim says_only(result.last_aside, comment, request.detail)
     and every passage in result.passages { says_only(passage.aside, comment, request.detail) }
+
+  if entries.is_empty() { return finished([], comment, entries, [], request.detail) }
 
   focus = nearness.focus_of(source, entries, request.offset)
   is_near = nearness.near_entries(source, entries, focus, request.reach)
@@ -130,8 +191,19 @@ pub fn read(source: Source, entries: [Entry], comment: Comment?, request: Reques
     passages.push(Passage { stretch, aside, ending, phrases })
   }
 
+  finished(passages, unsaid, entries, open, request.detail)
+}
+
+// A comment that's still unsaid comes after all the passages.
+fn finished(
+  take passages: List<Passage>,
+  unsaid: Comment?,
+  entries: [Entry],
+  take open: List<Block>,
+  detail: Detail,
+) -> Reading {
   last = unsaid else return Reading { passages, last_aside: none }
-  last_aside = aside_of(last, entries, edit open, 0, request.detail)
+  last_aside = aside_of(last, entries, edit open, 0, detail)
   Reading { passages, last_aside }
 }
 
@@ -156,7 +228,7 @@ fn aside_of(
   Aside { ending: blocks.end_blocks(edit open, kept), phrase: comment_phrase(comment, detail) }
 }
 
-pub fn comment_phrase(comment: Comment, detail: Detail) -> Phrase {
+fn comment_phrase(comment: Comment, detail: Detail) -> Phrase {
   claim result.span == comment.span
   claim result.words
     == "comment, ".bytes + strings.say_string(strings.codes_of(comment.text), detail)

@@ -7,7 +7,8 @@ fn heard(code: Str, line: Int = 1, column: Int = 1, reach: Int? = none) -> List<
   file = syntax.parse(code)
   offset =
     file.source.offset_of(Position { line, column }) else panic("the test's position is good")
-  words = script.script_of(file, Request { offset, detail: :full, reach }, has_positions: false)
+  whole = reading_of(file, Request { offset, detail: :full, reach })
+  words = script.script_of(file.source, whole, has_positions: false)
   words.lines().map(each => "{each.trim_suffix(".")}")
 }
 
@@ -86,7 +87,8 @@ test "a summary names three blocks, and counts the rest" {
 fn draft_heard(code: Str, line: Int, detail: Detail, reach: Int?) -> List<Text> {
   file = draft.file_of(code)
   offset = file.source.offset_of(Position { line, column: 1 }) else panic("the line is there")
-  words = script.script_of(file, Request { offset, detail, reach }, has_positions: true)
+  whole = reading_of(file, Request { offset, detail, reach })
+  words = script.script_of(file.source, whole, has_positions: true)
   words.lines().map(each => "{each.trim_suffix(".")}")
 }
 
@@ -150,11 +152,9 @@ test "a comment follows its statement's parts" {
 
 test "a stray byte in a comment is said by the code that stands for it" {
   file = draft.parse(concat(["# Jos", [0xe9], each("\na", "\na b")]))
-  expect script.script_of(
-    file,
-    Request { offset: 0, detail: :brief, reach: 0 },
-    has_positions: true,
-  ).contains("1:1-1:7\tcomment, quote Jos character 65533 unquote.\n")
+  whole = reading_of(file, Request { offset: 0, detail: :brief, reach: 0 })
+  expect script.script_of(file.source, whole, has_positions: true)
+    .contains("1:1-1:7\tcomment, quote Jos character 65533 unquote.\n")
 }
 
 test "the endings on each side of a comment count their own blocks" {

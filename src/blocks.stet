@@ -35,9 +35,9 @@ pub fn kept_for_entry(entry: Entry) -> Size {
 
 // The same for a comment with this indentation. The first `needed` go on after the comment, so they
 // stay open wherever it stands. Otherwise the code after it would be heard in the wrong block.
-pub fn kept_for_comment(open: [Block], indent: Int, needed: Size) -> Size {
+pub fn kept_for_comment(open: [Block], indent_width: Int, needed: Size) -> Size {
   others = open[needed..]
-  needed + (others.find_where(block => block.indent >= indent) else others.size)
+  needed + (others.find_where(block => block.indent_width >= indent_width) else others.size)
 }
 
 // Ends all but the first `kept` of the open blocks.

@@ -1,6 +1,7 @@
 // Puts the pieces of a file that doesn't parse together by their indentation. The tree is like
 // Python's, but it can also have broken lines and empty blocks, as syntax.Origin says.
-import ./lines { Comment, Indent, Line }
+import ./indents { Indent }
+import ./lines { Comment }
 import ./pieces { Code, Kind, Piece, pieces_of }
 import ./python { Decoded, Python, Refusal }
 import ./source { Source, Span }

@@ -1,5 +1,6 @@
 // Finds Python's logical lines in a file that may not parse, and guesses where a broken one stops.
 // It also finds any file's comments, which Python's tree doesn't have.
+import ./indents { indent_at }
 import ./source { Span }
 
 // Python refuses brackets that are nested deeper than this.
@@ -15,9 +16,6 @@ pub data Line {
   text: Span,  // without the white space around it, unless that follows a backslash
   code: Span,  // without that white space, or any comment or joining backslash
 }
-
-// `width` has a tab stop every 8 columns. To Python, the count of `characters` has to agree too.
-pub data Indent { width: Int = 0, characters: Int = 0 }
 
 // What's still open at the end of a line.
 type Scanner {
@@ -172,9 +170,9 @@ fn starts_afresh(text: Str, row: Span, first: Span) -> Bool {
 pub fn ends_in_colon(text: Str, code: Span) -> Bool { text[code.start..code.end].ends_with(":") }
 
 pub data Comment {
-  span: Span,    // from its hash, and without the spaces and tabs at its end
-  text: Text,    // what follows the hash, without the spaces and tabs around it
-  indent: Int?,  // a width, or none if it's beside code
+  span: Span,          // from its hash, and without the spaces and tabs at its end
+  text: Text,          // what follows the hash, without the spaces and tabs around it
+  indent_width: Int?,  // none if it's beside code
 }
 
 // Leaves out those on a draft's broken lines, which are given in order. The other lines close every
@@ -195,27 +193,9 @@ pub fn comments_in(text: Str, broken_lines: [Span]) -> List<Comment> {
     comments.push(Comment {
       span,
       text: text[start + 1..row.end].trim_chars(space_or_tab),
-      indent: if is_beside_code { none } else { indent_at(text, row.start).width },
+      indent_width: if is_beside_code { none } else { indent_at(text, row.start).width },
     })
   }
 
   comments
-}
-
-// As in Python, a form feed starts the count again, and a line that's only a backslash at the
-// margin takes the indentation of the next. Further in, the tabs before it count as spaces.
-pub fn indent_at(text: Str, start: Size) -> Indent {
-  var width = 0, characters = 0, at = start
-  loop {
-    match text.get(at) {
-      some(' ') => (width, characters) = (width + 1, characters + 1)
-      some('\t') => (width, characters) = ((width + 1).round_up(8), characters + 1)
-      some(0x0c) => (width, characters) = (0, 0)
-      some('\\') if width == 0 and text.get(at + 1) == '\n' => at += 1
-      some('\\') if text.get(at + 1) == '\n' => return Indent { width, characters: width }
-      else => return Indent { width, characters }
-    }
-
-    at += 1
-  }
 }

@@ -64,21 +64,13 @@ test "and not even that after a last backslash" {
   expect stopped(`a \ b `) == [`a \ b`]
 }
 
-test "indentation is measured as Python measures it" {
-  expect indent_at("  \t a", 0) == Indent { width: 9, characters: 4 }
-  expect indent_at("  \u{c} a", 0) == Indent { width: 1, characters: 1 }
-  expect indent_at("\\\n  a", 0).width == 2
-  expect indent_at(" \\\n  a", 0).width == 1
-  expect indent_at("\t\\\na", 0) == indent_at("        a", 0)
-}
-
 fn comments(code: Str) -> List<Text> { comments_in(code, []).map(comment => comment.text) }
 
 test "a comment runs from its first hash, and loses only spaces and tabs" {
   expect comments_in("a #\t b # c \t\n\t##\u{c} \n#", []) == [
-    Comment { span: Span { start: 2, end: 10 }, text: "b # c", indent: none },
-    Comment { span: Span { start: 14, end: 17 }, text: "#\u{c}", indent: 8 },
-    Comment { span: Span { start: 19, end: 20 }, text: "", indent: 0 },
+    Comment { span: Span { start: 2, end: 10 }, text: "b # c", indent_width: none },
+    Comment { span: Span { start: 14, end: 17 }, text: "#\u{c}", indent_width: 8 },
+    Comment { span: Span { start: 19, end: 20 }, text: "", indent_width: 0 },
   ]
 }
 

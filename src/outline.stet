@@ -1,6 +1,7 @@
 // Lays a file out as a flat list of its simple statements and headers, in the order they're
 // written.
 import ./expressions { arguments, bare, expression, field, name, optional_field, parameters }
+import ./indents
 import ./nesting { adds_within, belongs_at, is_nested }
 import ./operators { Operator }
 import ./patterns { pattern }
@@ -18,9 +19,9 @@ pub table Role | is_statement: Bool | is_branch: Bool {
   broken       | false              | false
 }
 
-// A compound statement, from its first header to the end of its last block. `indent` is the width
-// of that header's indentation.
-pub data Block { word: Text, name: Text?, span: Span, indent: Int }
+// A compound statement, from its first header to the end of its last block. `indent_width` is that
+// header's.
+pub data Block { word: Text, name: Text?, span: Span, indent_width: Int }
 
 // Any decorators, and then a statement or a header.
 pub type Terms = List<Term> where it.size > 0
@@ -113,7 +114,7 @@ fn block_of(source: Source, node: Node, word: Str, first: Span) -> Block {
     word,
     name: node.optional("name")?.text,
     span: first.through(node.span),
-    indent: source.indent_of(first.start),
+    indent_width: indents.indent_of_header(source, first.start).width,
   }
 }
 

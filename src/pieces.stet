@@ -1,5 +1,6 @@
 // Splits a file that doesn't parse into pieces, and asks Python about each one by itself.
-import ./lines { Indent, Line }
+import ./indents { Indent, indent_at }
+import ./lines { Line }
 import ./python { Refusal }
 import ./source { Span }
 import ./syntax { Node }
@@ -42,7 +43,7 @@ pub fn pieces_of(text: Str) -> List<Piece> {
   has_closed_strings = lines.are_strings_closed(text, rows)
   var pieces = List<Piece>(), at = 0
   while at < rows.size {
-    indent = lines.indent_at(text, rows[at].start)
+    indent = indent_at(text, rows[at].start)
     if lines.logical_line(text, rows[at..]) is some(whole) {
       span = code_in(whole.lines) else {
         at += whole.row_count

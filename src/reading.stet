@@ -219,8 +219,8 @@ fn aside_of(
   claim open.is_prefix_of(old open) and blocks.ends_all_after(result.ending, old open, open.size)
 
   is_in_entry = entries.any(entry => entry.span().start < comment.span.start < entry.span().end)
-  kept = if comment.indent is some(indent) and not is_in_entry {
-    blocks.kept_for_comment(open, indent, needed)
+  kept = if comment.indent_width is some(width) and not is_in_entry {
+    blocks.kept_for_comment(open, width, needed)
   } else {
     open.size
   }

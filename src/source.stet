@@ -1,5 +1,4 @@
 // The text of a file, and places in it.
-import ./lines
 
 // Offsets in bytes. `end` is just past the last byte.
 pub data Span { start: Size, end: Size } where start <= end
@@ -23,7 +22,7 @@ pub Position is FromText {
 }
 
 pub type Source {
-  text: Text,
+  pub readonly text: Text,
   // The file with its strings and comments blotted out, so that a search finds only real syntax.
   code: List<u8>,
   line_starts: List<Size>,
@@ -75,6 +74,11 @@ pub fn Source.line_of(self, offset: Size) -> Int {
   @line_starts.partition_point(start => start <= offset)
 }
 
+// Lines count from 1, and the span takes in any line break.
+pub fn Source.span_of_line(self, line: Int) -> Span {
+  Span { start: @line_starts[line - 1], end: @line_starts.get(line) else @text.size }
+}
+
 fn Source.characters_before(self, offset: Size) -> Int {
   offset - @continuations.partition_point(each => each < offset)
 }
@@ -100,16 +104,9 @@ fn Source.is_inside_character(self, offset: Size) -> Bool {
   @characters_before(offset + 1) == @characters_before(offset)
 }
 
-// How far a header that begins at this offset is indented. Python measures that from any lines just
-// above it that are only a joining backslash.
-pub fn Source.indent_of(self, header: Size) -> Int {
-  var row = @line_of(header) - 1
-  while row > 0 and @is_only_backslash(@line_starts[row - 1], @line_starts[row]) { row -= 1 }
-  lines.indent_at(@text, @line_starts[row]).width
-}
-
-fn Source.is_only_backslash(self, start: Size, end: Size) -> Bool {
-  @text[start..end].trim() == `\` and @code[start..end].all(byte => is_blank(byte))
+// Whether a span has nothing but white space, comments and joining backslashes.
+pub fn Source.has_no_code_in(self, span: Span) -> Bool {
+  @code[span.start..span.end].all(byte => is_blank(byte))
 }
 
 // Finds a piece of syntax that Python's tree implies but gives no position for, such as an `else`.

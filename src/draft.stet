@@ -1,7 +1,8 @@
 // Puts the pieces of a file that doesn't parse together by their indentation. The tree is like
 // Python's, but it can also have broken lines and empty blocks, as syntax.Origin says.
+import ./comments { Comment, comments_in }
 import ./indents { Indent }
-import ./lines { Comment }
+import ./lines
 import ./pieces { Code, Kind, Piece, pieces_of }
 import ./python { Decoded, Python, Refusal }
 import ./source { Source, Span }
@@ -43,7 +44,7 @@ pub fn file_of(text: Str) -> File {
   File {
     source: Source.new(text, nester.strings + nester.broken_lines),
     module: Node { ..new_node(:python, Span { start: 0, end: text.size }, body), kind: "Module" },
-    comments: lines.comments_in(text, nester.broken_lines),
+    comments: comments_in(text, nester.broken_lines),
   }
 }
 

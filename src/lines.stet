@@ -1,5 +1,4 @@
 // Finds Python's logical lines in a file that may not parse, and guesses where a broken one stops.
-// It also finds any file's comments, which Python's tree doesn't have.
 import ./indents { indent_at }
 import ./source { Span }
 
@@ -9,8 +8,6 @@ const most_open_brackets = 200
 // Python's own white space. Any other kind is a mistake, which has to be heard.
 const blank = ascii_set(" \t\u{c}")
 
-const space_or_tab = ascii_set(" \t")
-
 // A line that's neither blank nor a comment.
 pub data Line {
   text: Span,  // without the white space around it, unless that follows a backslash
@@ -18,19 +15,21 @@ pub data Line {
 }
 
 // What's still open at the end of a line.
-type Scanner {
+pub type Scanner {
   brackets: Size = 0,
-  closer: Str = "",       // the quote marks that would end the string that it's in
-  comment: Size? = none,  // where the comment that it's in begins
+  closer: Str = "",                    // the quote marks that would end the string that it's in
+  pub readonly comment: Size? = none,  // where the comment that it's in begins
   is_joined: Bool = false,
   has_mistake: Bool = false,
   has_unclosed_string: Bool = false,  // one that ended with its line
 }
 
+pub fn Scanner.new() -> Scanner { Scanner {} }
+
 fn Scanner.is_open(self) -> Bool { @brackets > 0 or not @closer.is_empty() or @is_joined }
 
 // Moves past one line, and returns none if it's blank or a comment.
-fn Scanner.scan(edit self, text: Str, span: Span) -> Line? {
+pub fn Scanner.scan(edit self, text: Str, span: Span) -> Line? {
   // Only white space is left out, or a whole line that begins with a hash.
   claim if result is some(kept) {
     span.start <= kept.text.start
@@ -103,8 +102,8 @@ fn Scanner.scan_string(edit self, rest: [u8]) -> Int {
   if rest.starts_with(@closer) { replace(edit @closer, "").size } else { 1 }
 }
 
-fn trimmed(line: [u8], start: Size, end: Size, white_space: AsciiSet = blank) -> Span {
-  last = line[start..end].find_last_where(byte => not white_space.has(byte))
+fn trimmed(line: [u8], start: Size, end: Size) -> Span {
+  last = line[start..end].find_last_where(byte => not blank.has(byte))
   Span { start, end: if last is some(at) { start + at + 1 } else { start } }
 }
 
@@ -168,34 +167,3 @@ fn starts_afresh(text: Str, row: Span, first: Span) -> Bool {
 }
 
 pub fn ends_in_colon(text: Str, code: Span) -> Bool { text[code.start..code.end].ends_with(":") }
-
-pub data Comment {
-  span: Span,          // from its hash, and without the spaces and tabs at its end
-  text: Text,          // what follows the hash, without the spaces and tabs around it
-  indent_width: Int?,  // none if it's beside code
-}
-
-// Leaves out those on a draft's broken lines, which are given in order. The other lines close every
-// string that they open, so they're scanned as one file.
-//
-// The tree's strings won't do for this, since one that's written in pieces can have comments in it.
-pub fn comments_in(text: Str, broken_lines: [Span]) -> List<Comment> {
-  var scanner = Scanner {}, comments = List<Comment>(), broken_count = 0
-  for row in rows_of(text) {
-    if broken_lines.get(broken_count) is some(broken) and broken.start < row.end {
-      broken_count += 1
-      continue
-    }
-
-    is_beside_code = scanner.scan(text, row) is not none
-    start = scanner.comment else continue
-    span = trimmed(text, start, row.end, space_or_tab)
-    comments.push(Comment {
-      span,
-      text: text[start + 1..row.end].trim_chars(space_or_tab),
-      indent_width: if is_beside_code { none } else { indent_at(text, row.start).width },
-    })
-  }
-
-  comments
-}

@@ -1,5 +1,5 @@
 // Decides which entries and which comment a listener wants to hear, given where their cursor is.
-import ./lines { Comment }
+import ./comments { Comment }
 import ./outline { Entry }
 import ./source { Source, Span }
 

@@ -2,10 +2,10 @@
 part proofs/reading
 
 import ./blocks { Ending, OpenBlock }
+import ./comments { Comment }
 import ./detail { Detail }
 import ./gist
 import ./grouping
-import ./lines { Comment }
 import ./listener { Links, Shape, blank, blank_links, shape_of }
 import ./nearness
 import ./nesting { encloses }

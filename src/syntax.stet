@@ -1,5 +1,5 @@
 // A parsed file, as a tree with the kinds and field names that Python's ast module documents.
-import ./lines { Comment }
+import ./comments { Comment, comments_in }
 import ./python { Item, Parsed, Python }
 import ./source { Source, Span }
 
@@ -29,7 +29,7 @@ pub data File { source: Source, module: Node, comments: List<Comment>, mistake: 
 pub fn parse(bytes: [u8]) -> File {
   parsed = ask_python(bytes)
   source = Source.new(parsed.text, strings_in(parsed.items))
-  comments = lines.comments_in(parsed.text, [])
+  comments = comments_in(parsed.text, [])
   File { source, module: assemble(take parsed.items), comments }
 }
 

@@ -1,6 +1,7 @@
 // Finds a file's comments, which Python's tree doesn't have.
 import ./indents { indent_at }
-import ./lines { Scanner, rows_of }
+import ./lines { blank, lines_of }
+import ./scanner { Scanner }
 import ./source { Span }
 
 const space_or_tab = ascii_set(" \t")
@@ -18,21 +19,25 @@ pub data Comment {
 // that are between them.
 pub fn comments_in(text: Str, broken_lines: [Span]) -> List<Comment> {
   var scanner = Scanner(), comments = List<Comment>(), broken_count = 0
-  for row in rows_of(text) {
-    if broken_lines.get(broken_count) is some(broken) and broken.start < row.end {
+  for line in lines_of(text) {
+    if broken_lines.get(broken_count) is some(broken) and broken.start < line.end {
       broken_count += 1
       continue
     }
 
-    is_beside_code = scanner.scan(text, row) is not none
-    start = scanner.comment else continue
-    written = text[start..row.end].trim_chars(space_or_tab)
-    comments.push(Comment {
-      span: Span { start, end: start + written.size },
-      text: written[1..].trim_chars(space_or_tab),
-      indent_width: if is_beside_code { none } else { indent_at(text, row.start).width },
-    })
+    scanned = scanner.scan(text, line)
+    if scanned.tail == :comment { comments.push(comment_at(text, line, scanned.code_end)) }
   }
 
   comments
+}
+
+fn comment_at(text: Str, line: Span, hash: Size) -> Comment {
+  written = text[hash..line.end].trim_chars(space_or_tab)
+  is_beside_code = text.bytes.skip(line.start, blank) < hash
+  Comment {
+    span: Span { start: hash, end: hash + written.size },
+    text: written[1..].trim_chars(space_or_tab),
+    indent_width: if is_beside_code { none } else { indent_at(text, line.start).width },
+  }
 }

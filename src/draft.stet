@@ -23,8 +23,8 @@ fn draft_of(bytes: [u8], refusal: Refusal) -> File? {
   // If a line's first is in one, so are the rest.
   if not stray_bytes.all(offset => is_in_comment(file.comments, offset)) { return none }
 
-  // After the last line break there's an empty line, which has no row.
-  span = lines.rows_of(text).get(line - 1) else Span { start: text.size, end: text.size }
+  // After the last line break there's an empty line, which lines_of leaves out.
+  span = lines.lines_of(text).get(line - 1) else Span { start: text.size, end: text.size }
   file.mistake = Mistake { line, span, message: refusal.message }
   file
 }

@@ -198,8 +198,8 @@ type Token = outside(Outside) | string(Quotes, List<Inside>)
 fn Token.text(self) -> Text {
   match self {
     :outside(outside) => outside.text
-    :string(quotes, rows) =>
-      "{quotes.mark}{rows.map(row => row.text).join(quotes.line_break)}{quotes.mark} "
+    :string(quotes, insides) =>
+      "{quotes.mark}{insides.map(inside => inside.text).join(quotes.line_break)}{quotes.mark} "
   }
 }
 
@@ -254,9 +254,10 @@ test "white space that's a mistake is never heard as working code, or trimmed aw
   expect not broken.is_empty() or laid_out(code).any(entry => entry.ends_with("()"))
 
   // It has to be a mistake still, without what's unsaid at the end of each broken line.
-  heard = lines.rows_of(code).map(row => {
-    said = broken.first_where(entry => row.start <= entry.span().start < row.end)?.span() else row
-    "{code[row.start..said.end]}\n"
+  heard = lines.lines_of(code).map(line => {
+    said =
+      broken.first_where(entry => line.start <= entry.span().start < line.end)?.span() else line
+    "{code[line.start..said.end]}\n"
   })
 
   expect parse(heard.join("")).mistake is not none

@@ -1,7 +1,9 @@
 // Splits a file that doesn't parse into pieces, and asks Python about each one by itself.
 import ./indents { Indent, indent_at }
-import ./lines { Line }
+import ./lines { TrimmedLine, lines_of }
+import ./logical_lines { ends_in_colon, logical_line }
 import ./python { Refusal }
+import ./recovery
 import ./source { Span }
 import ./syntax { Node }
 
@@ -33,42 +35,42 @@ pub data Code {
 pub data Piece {
   indent: Indent,
   first_word: Text,
-  lines: List<Line>,
+  lines: List<TrimmedLine>,
   code: Code? = none,
   case: Code? = none,
 }
 
 pub fn pieces_of(text: Str) -> List<Piece> {
-  rows = lines.rows_of(text)
-  has_closed_strings = lines.are_strings_closed(text, rows)
+  lines = lines_of(text)
+  has_closed_strings = recovery.are_strings_closed(text, lines)
   var pieces = List<Piece>(), at = 0
-  while at < rows.size {
-    indent = indent_at(text, rows[at].start)
-    if lines.logical_line(text, rows[at..]) is some(whole) {
-      span = code_in(whole.lines) else {
-        at += whole.row_count
+  while at < lines.size {
+    indent = indent_at(text, lines[at].start)
+    if logical_line(text, lines[at..]) is some(whole) {
+      span = code_in(whole.kept) else {
+        at += whole.line_count
         continue
       }
 
-      piece = parsed_piece(text, indent, whole.lines, span)
+      piece = parsed_piece(text, indent, whole.kept, span)
       if piece.code is not none or piece.case is not none {
         pieces.push(piece)
-        at += whole.row_count
+        at += whole.line_count
         continue
       }
     }
 
-    broken = lines.broken_logical_line(text, rows[at..], has_closed_strings)
-    first_word = first_word_of(text, broken.lines[0].code)
-    pieces.push(Piece { indent, first_word, lines: broken.lines })
-    at += broken.row_count
+    broken = recovery.broken_logical_line(text, lines[at..], has_closed_strings)
+    first_word = first_word_of(text, broken.kept[0].code)
+    pieces.push(Piece { indent, first_word, lines: broken.kept })
+    at += broken.line_count
   }
 
   pieces
 }
 
 // A line that's only a joining backslash has no code.
-fn code_in(joined: [Line]) -> Span? {
+fn code_in(joined: [TrimmedLine]) -> Span? {
   first = try joined.first_where(line => line.code.start < line.code.end)
   last = try joined.last_where(line => line.code.start < line.code.end)
   first.code.through(last.code)
@@ -79,7 +81,7 @@ fn first_word_of(text: Str, code: Span) -> Str {
   rest[..rest.bytes.find_where(byte => not source.is_in_name(byte)) else rest.size]
 }
 
-fn parsed_piece(text: Str, indent: Indent, joined: [Line], span: Span) -> Piece {
+fn parsed_piece(text: Str, indent: Indent, joined: [TrimmedLine], span: Span) -> Piece {
   first_word = first_word_of(text, span)
   Piece {
     indent,
@@ -94,7 +96,7 @@ fn parsed_piece(text: Str, indent: Indent, joined: [Line], span: Span) -> Piece 
 fn kind_of(text: Str, span: Span) -> Kind {
   match first_word_of(text, span) {
     "try" => :try_block
-    "match" if lines.ends_in_colon(text, span) => :match_block
+    "match" if ends_in_colon(text, span) => :match_block
     "elif" => :elif
     "else" => :else_block
     "except" => :except
@@ -105,7 +107,7 @@ fn kind_of(text: Str, span: Span) -> Kind {
 
 fn parsed_as(kind: Kind, text: Str, span: Span) -> Code? {
   // The block goes on a line of its own, or `x:` would become an annotation.
-  ends_at_colon = lines.ends_in_colon(text, span)
+  ends_at_colon = ends_in_colon(text, span)
   block = if ends_at_colon and kind != :match_block { "\n  0" } else { "" }
   excerpt = syntax.parse_excerpt(kind.before, text, span, "{block}{kind.after}") catch Refusal(_) {
     return none

@@ -1,27 +1,9 @@
-fn texts_of(code: Str, run: Run) -> List<Text> {
-  run.lines.map(line => "{code[line.text.start..line.text.end]}")
-}
-
-fn whole(code: Str) -> List<Text>? { texts_of(code, try logical_line(code, rows_of(code))) }
+import ./lines { lines_of }
+import ./logical_lines { kept_texts }
 
 fn stopped(code: Str) -> List<Text> {
-  rows = rows_of(code)
-  texts_of(code, broken_logical_line(code, rows, are_strings_closed(code, rows)))
-}
-
-test "a logical line lasts while a bracket, a string or a backslash keeps it open" {
-  expect whole(" a = 1 \nb") == ["a = 1"]
-  expect whole("f(a,  # )\n\n  # note\n')')\nb") == ["f(a,  # )", "')')"]
-  expect whole("'''a\n# b\n\\'''\n'''\nc") == ["'''a", "# b", `\'''`, "'''"]
-  expect whole("a + \\\nb  # \\\nc") == [`a + \`, `b  # \`]
-  expect whole("'a\\\nb\\\\'\nc") == [`'a\`, `b\\'`]
-  expect whole(each("\na", " # note\na")) == []
-}
-
-test "one that can't be Python is given up" {
-  expect whole(each("f(a\nb\n", "'a\nb'", "'''a\n", "a \\\n", "a) + (\n)", "a \\ b")) is none
-  expect whole("(".repeat(200) + ")".repeat(200)) is not none
-  expect whole("(".repeat(201) + ")".repeat(201)) is none
+  lines = lines_of(code)
+  kept_texts(code, broken_logical_line(code, lines, are_strings_closed(code, lines)))
 }
 
 test "a broken one stops after a first line that ends in a colon" {

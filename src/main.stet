@@ -35,7 +35,7 @@ Options is cli.Cli {
 
 data OutsideFile {}
 
-fn file_of(bytes: [u8], is_draft: Bool) -> File {
+fn parse_file(bytes: [u8], is_draft: Bool) -> File {
   // Python is asked about the whole file, once.
   claim syntax.parse.calls.size == 1
   claim before syntax.parse(given) { given == bytes }
@@ -58,7 +58,7 @@ fn file_of(bytes: [u8], is_draft: Bool) -> File {
 fn output_for(bytes: [u8], options: Options) -> Text {
   // It's the reading of these bytes, from the position and at the detail that were asked for.
   claim if succeeds {
-    any file_of(given, is_draft) returned file {
+    any parse_file(given, is_draft) returned file {
       given == bytes
         and is_draft == options.draft
         and any reading_of(read_file, request) returned whole {
@@ -71,7 +71,7 @@ fn output_for(bytes: [u8], options: Options) -> Text {
     }
   }
 
-  file = file_of(bytes, options.draft)
+  file = parse_file(bytes, options.draft)
   offset = file.source.offset_of(options.position) else fail OutsideFile {}
   reach = options.reach else options.detail.reach
   request = Request { offset, detail: options.detail, reach }

@@ -111,44 +111,44 @@ fn sounded_runs(chunk: Str) -> List<Text> {
   runs.filter(run => not run.is_empty())
 }
 
-// Puts "word" before each piece of a run of letters and digits that would be misheard.
+// Puts "word" before each fragment of a run of letters and digits that would be misheard.
 pub fn marked(run: Str, reserved: Reserved) -> Text {
   proved require not run.has(' ')
   claim is_plain_text(result, reserved.place)
 
-  pieces = heard_pieces(run)
-  if not reserved.has(run) and not pieces.any(piece => reserved.has(piece)) { return run }
+  fragments = heard_fragments(run)
+  if not reserved.has(run) and not fragments.any(fragment => reserved.has(fragment)) { return run }
 
-  spoken = pieces.map(piece => marked_piece(piece, reserved))
+  spoken = fragments.map(fragment => marked_fragment(fragment, reserved))
   proof spelling.plain_texts_join(spoken, reserved.place)
   spoken.join(" ")
 }
 
-fn marked_piece(piece: Str, reserved: Reserved) -> Text {
-  proved require not piece.has(' ')
+fn marked_fragment(fragment: Str, reserved: Reserved) -> Text {
+  proved require not fragment.has(' ')
   claim is_plain_text(result, reserved.place)
 
-  if reserved.has(piece) { "word {piece}" } else { piece }
+  if reserved.has(fragment) { "word {fragment}" } else { fragment }
 }
 
-// Splits a run where a speech system would, so that xPlusY and αplusβ have three pieces each.
-fn heard_pieces(run: Str) -> List<Text> {
+// Splits a run where a speech system would, so that xPlusY and αplusβ have three fragments each.
+fn heard_fragments(run: Str) -> List<Text> {
   claim if not run.has(' ') {
-    every piece in result { not piece.has(' ') }
+    every fragment in result { not fragment.has(' ') }
   }
 
   chars = run.char_list()
-  var pieces: List<Text> = [""]
+  var fragments: List<Text> = [""]
   for at, char in chars {
     prove if not run.has(' ') { char != ' ' }
-    if at > 0 and starts_piece(chars[at - 1], char, chars.get(at + 1)) { pieces.push("") }
-    pieces[pieces.size - 1].push_char(char)
+    if at > 0 and starts_fragment(chars[at - 1], char, chars.get(at + 1)) { fragments.push("") }
+    fragments[fragments.size - 1].push_char(char)
   }
 
-  pieces
+  fragments
 }
 
-fn starts_piece(before: Char, char: Char, after: Char?) -> Bool {
+fn starts_fragment(before: Char, char: Char, after: Char?) -> Bool {
   if unicode.is_digit(before) != unicode.is_digit(char) { return true }
   if unicode.is_letter(char) and before != '\'' and is_latin(before) != is_latin(char) {
     return true

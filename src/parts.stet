@@ -17,14 +17,15 @@ pub data Limits {
 pub type Label =
   | statement
   | part(Int)   // defines the part with this number
-  | continuing  // adds links to the chain in the piece before it
+  | continuing  // adds links to the chain in the segment before it
 
-pub data Piece { label: Label, term: Term }
+// What one phrase says.
+pub data Segment { label: Label, term: Term }
 
 // The statement comes first. Its parts are numbered from 1 in the order they're
 // written, and each is followed by those inside it.
-pub fn split(take term: Term, limits: Limits = Limits {}) -> List<Piece> {
-  // A listener who puts the pieces back together gets the whole term, with its grouping.
+pub fn split(take term: Term, limits: Limits = Limits {}) -> List<Segment> {
+  // A listener who puts the segments back together gets the whole term, with its grouping.
   claim rejoined(result) == shape_of(old term)
 
   plan = plan_for(term, limits.phrase, limits)
@@ -32,15 +33,15 @@ pub fn split(take term: Term, limits: Limits = Limits {}) -> List<Piece> {
   statement = with_parts_named(term, plan, edit parts)
 
   spec defined = [shape_of(statement)] + shapes_of(parts)
-  var pieces = List<Piece>()
-  add_phrases(:statement, statement, limits, edit pieces)
+  var segments = List<Segment>()
+  add_phrases(:statement, statement, limits, edit segments)
   for at, part in take parts {
-    invariant gathered(pieces) == defined[..at + 1]
+    invariant gathered(segments) == defined[..at + 1]
 
-    add_phrases(:part(at + 1), part, limits, edit pieces)
+    add_phrases(:part(at + 1), part, limits, edit segments)
   }
 
-  pieces
+  segments
 }
 
 // Says which of a term's operands become parts. `size` is what's left of the term after that.
@@ -140,17 +141,17 @@ fn with_operands_named(take term: Term, plan: Plan, edit parts: List<Term>) -> T
 }
 
 // Cuts a chain between its links, if it's too long for one phrase.
-fn add_phrases(label: Label, take term: Term, limits: Limits, edit pieces: List<Piece>) {
-  proved require gathered(pieces) is some(defined) and is_next(label, defined.size)
-  spec earlier = gathered(old pieces) else []
-  claim gathered(pieces) == earlier + [shape_of(old term)]
+fn add_phrases(label: Label, take term: Term, limits: Limits, edit segments: List<Segment>) {
+  proved require gathered(segments) is some(defined) and is_next(label, defined.size)
+  spec earlier = gathered(old segments) else []
+  claim gathered(segments) == earlier + [shape_of(old term)]
 
-  if term.size() <= limits.phrase { return pieces.push(Piece { label, term }) }
+  if term.size() <= limits.phrase { return segments.push(Segment { label, term }) }
   :chain(chain) = term.form else panic("only a chain can be long")
 
   var start = term.span.start, from = 0
   while from < chain.links.size {
-    invariant gathered(pieces)
+    invariant gathered(segments)
       == if from == 0 {
         earlier
       } else {
@@ -166,9 +167,9 @@ fn add_phrases(label: Label, take term: Term, limits: Limits, edit pieces: List<
     first = if from == 0 { chain.first } else { nothing(term.span) }
     to = from + links_that_fit(chain.links[from..], limits.phrase - first.size())
     end = if to == chain.links.size { term.span.end } else { chain.links[to - 1].end }
-    piece = terms.chain(Span { start, end }, first, copy chain.links[from..to])
+    segment = terms.chain(Span { start, end }, first, copy chain.links[from..to])
     proof links_join(chain.links, from, to, 0)
-    pieces.push(Piece { label: if from == 0 { label } else { :continuing }, term: piece })
+    segments.push(Segment { label: if from == 0 { label } else { :continuing }, term: segment })
 
     // In an f-string every link ends where the string does, and each phrase points to all of it.
     if end < term.span.end { start = end }

@@ -8,8 +8,8 @@ const small = Limits { part: 5, phrase: 7, smallest_part: 3 }
 // Gives each phrase of a statement as its source and its words.
 fn phrases(code: Str, limits: Limits = small) -> List<Text> {
   entry = outline.entries_of(syntax.parse(code))[0]
-  split(outline.terms_of(entry)[0], limits).map(piece => {
-    "{code[piece.term.span.start..piece.term.span.end]}: {wording.words_of_piece(piece, :full)}"
+  split(outline.terms_of(entry)[0], limits).map(segment => {
+    "{code[segment.term.span.start..segment.term.span.end]}: {wording.words_of_segment(segment, :full)}"
   })
 }
 
@@ -131,22 +131,22 @@ fn put_back(term: Term, defined: [Term]) -> Term {
 test "every phrase is short, and together they give back the whole term" (steps: List<Step>) {
   term = built_by(steps)
   var defined = List<Term>()
-  for piece in split(term, small) {
-    expect piece.term.size() <= 11  // Two operands of the largest size, and one operator
-    match piece.label {
+  for segment in split(term, small) {
+    expect segment.term.size() <= 11  // Two operands of the largest size, and one operator
+    match segment.label {
       :statement => expect defined.is_empty()
       :part(number) => expect number == defined.size
       :continuing => {
         :chain(before) =
           (defined.pop() else panic("nothing to continue")).form else panic("no chain")
-        :chain(more) = piece.term.form else panic("no chain")
+        :chain(more) = segment.term.form else panic("no chain")
         expect more.first.form is :nothing
         defined.push(terms.chain(term.span, before.first, before.links + more.links))
         continue
       }
     }
 
-    defined.push(piece.term)
+    defined.push(segment.term)
   }
 
   expect put_back(defined[0], defined) == term

@@ -10,7 +10,7 @@ import ./listener { Links, Shape, blank, blank_links, shape_of }
 import ./nearness
 import ./nesting { encloses }
 import ./outline { Block, BrokenLine, Entry, Terms }
-import ./parts { Piece }
+import ./parts { Segment }
 import ./rejoining { gathered, joined, rejoined, restored, restored_links }
 import ./source { Source, Span }
 import ./strings
@@ -355,9 +355,9 @@ spec fn has_same_words(a: [Phrase], b: [Phrase]) -> Bool {
 fn phrases_of(term: Term, detail: Detail) -> List<Phrase> {
   claim result.size > 0 and (detail == :brief or says_whole(result, term))
 
-  pieces = parts.split(if detail == :brief { gist.gist_of(term) } else { term })
-  pieces.map(piece => Phrase {
-    span: piece.term.span,
-    words: wording.words_of_piece(piece, detail),
+  segments = parts.split(if detail == :brief { gist.gist_of(term) } else { term })
+  segments.map(segment => Phrase {
+    span: segment.term.span,
+    words: wording.words_of_segment(segment, detail),
   })
 }

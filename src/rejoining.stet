@@ -1,18 +1,18 @@
 // How a listener puts a statement back together from its phrases. It's for claims alone.
 import ./grouping
 import ./listener { Links, Shape, shape_of }
-import ./parts { Label, Piece }
+import ./parts { Label, Segment }
 
 // Returns none if a part is missing or out of order, or a phrase has nothing to continue.
-pub spec fn rejoined(pieces: [Piece]) -> Shape? {
-  defined = try gathered(pieces)
+pub spec fn rejoined(segments: [Segment]) -> Shape? {
+  defined = try gathered(segments)
   restored(try defined.first(), defined[1..], 0)
 }
 
 // The statement and then each part, with the phrases that continue them.
-pub spec fn gathered(pieces: [Piece]) -> [Shape]? {
-  last = pieces.last() else return some([])
-  before = try gathered(pieces[..pieces.size - 1])
+pub spec fn gathered(segments: [Segment]) -> [Shape]? {
+  last = segments.last() else return some([])
+  before = try gathered(segments[..segments.size - 1])
   if is_next(last.label, before.size) { return before + [shape_of(last.term)] }
   if last.label is not :continuing { return none }
   :chain(level, first, links) = try before.last() else return none

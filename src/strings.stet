@@ -58,7 +58,7 @@ fn reserved_words() -> Set<Text> {
 type Word = Text where not it.has(' ')
 
 // A word, or a run of one character that isn't part of a word.
-type Piece = word(Word) | symbol(code: u32, count: Size)
+type Unit = word(Word) | symbol(code: u32, count: Size)
 
 pub fn codes_of(text: Str) -> List<u32> { text.char_list().map(char => u32(Int(char))) }
 
@@ -66,35 +66,35 @@ pub fn say_string(codes: [u32], detail: Detail) -> Text {
   claim is_string(result.parts(' '))
   claim if detail == :full { is_quoted(result.parts(' ')) }
 
-  say_pieces(pieces_of(codes, is_bytes: false), detail)
+  say_units(units_of(codes, is_bytes: false), detail)
 }
 
 pub fn say_bytes(codes: [u32], detail: Detail) -> Text {
   claim is_string(result.parts(' '))
   claim if detail == :full { is_quoted(result.parts(' ')) }
 
-  spoken = say_pieces(pieces_of(codes, is_bytes: true), detail)
+  spoken = say_units(units_of(codes, is_bytes: true), detail)
   "byte {spoken}"
 }
 
-fn say_pieces(pieces: [Piece], detail: Detail) -> Text {
+fn say_units(units: [Unit], detail: Detail) -> Text {
   claim is_string(result.parts(' ')) and result.parts(' ')[0] == "quote".bytes
   claim if detail == :full { is_quoted(result.parts(' ')) }
 
-  count = pieces.count(piece => piece is :word(_))
-  if detail == :full or count <= most_spelled_words { return quoted(spelled(pieces)) }
+  count = units.count(unit => unit is :word(_))
+  if detail == :full or count <= most_spelled_words { return quoted(spelled(units)) }
 
   most = if detail == :brief { 4 } else { 12 }
-  if count <= most { return quoted(spelled_as_prose(pieces)) }
-  with_more_words(quoted(spelled_as_prose(through_word(pieces, most))), count - most)
+  if count <= most { return quoted(spelled_as_prose(units)) }
+  with_more_words(quoted(spelled_as_prose(through_word(units, most))), count - most)
 }
 
-// The pieces as far as the word with this number, counted from 1.
-fn through_word(pieces: [Piece], number: Int) -> [Piece] {
+// The units as far as the word with this number, counted from 1.
+fn through_word(units: [Unit], number: Int) -> [Unit] {
   var count = 0
-  for at, piece in pieces {
-    if piece is :word(_) { count += 1 }
-    if count == number { return pieces[..at + 1] }
+  for at, unit in units {
+    if unit is :word(_) { count += 1 }
+    if count == number { return units[..at + 1] }
   }
 
   panic("a string is cut only at a word that it has")
@@ -133,11 +133,11 @@ fn quoted(words: [Text]) -> Text {
 }
 
 // Leaves out white space, and a mark that's all that follows one word, as in "sorry, try again."
-fn spelled_as_prose(pieces: [Piece]) -> List<Text> {
+fn spelled_as_prose(units: [Unit]) -> List<Text> {
   claim every word in result { is_plain_text(word, :string) }
 
   var words = List<Text>()
-  for run in pieces.split_where(piece => is_one_of(piece, " \t\n\r")) {
+  for run in units.split_where(unit => is_one_of(unit, " \t\n\r")) {
     is_prose = run is [:word(_), :symbol(_, 1)] and is_one_of(run[1], ".,;:!?")
     words.append(spelled(if is_prose { run[..1] } else { run }))
   }
@@ -145,22 +145,20 @@ fn spelled_as_prose(pieces: [Piece]) -> List<Text> {
   words
 }
 
-fn is_one_of(piece: Piece, characters: Str) -> Bool {
-  piece is :symbol(code, _) and characters.bytes.any(each => u32(each) == code)
+fn is_one_of(unit: Unit, characters: Str) -> Bool {
+  unit is :symbol(code, _) and characters.bytes.any(each => u32(each) == code)
 }
 
-fn spelled(pieces: [Piece]) -> List<Text> {
+fn spelled(units: [Unit]) -> List<Text> {
   claim every word in result { is_plain_text(word, :string) }
 
   var words = List<Text>()
-  for at, piece in pieces {
-    match piece {
+  for at, unit in units {
+    match unit {
       :word(word) => words.append(spelled_word(word))
       // Two words can only be apart because of a space, so one space needs no saying.
       :symbol(32, 1)
-        if 0 < at < pieces.size - 1
-          and pieces[at - 1] is :word(_)
-          and pieces[at + 1] is :word(_) => {}
+        if 0 < at < units.size - 1 and units[at - 1] is :word(_) and units[at + 1] is :word(_) => {}
       :symbol(code, count) => {
         words.push(symbol_name(code))
         if count > 1 { words.push(numbered("repeated", count)) }
@@ -206,8 +204,8 @@ fn numbered(word: Str, number: Size) -> Text {
   "{word} {number}"
 }
 
-fn pieces_of(codes: [u32], is_bytes: Bool) -> List<Piece> {
-  var pieces = List<Piece>(), at = 0
+fn units_of(codes: [u32], is_bytes: Bool) -> List<Unit> {
+  var units = List<Unit>(), at = 0
   while at < codes.size {
     start = at
     var word = ""
@@ -217,14 +215,14 @@ fn pieces_of(codes: [u32], is_bytes: Bool) -> List<Piece> {
     }
 
     if at > start {
-      pieces.push(:word(word))
+      units.push(:word(word))
     } else {
       while at < codes.size and codes[at] == codes[start] { at += 1 }
-      pieces.push(:symbol(code: codes[start], count: at - start))
+      units.push(:symbol(code: codes[start], count: at - start))
     }
   }
 
-  pieces
+  units
 }
 
 // An apostrophe between two letters belongs to its word, as in "don't".

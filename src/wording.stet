@@ -6,17 +6,17 @@ import ./grouping { Token, spoken }
 import ./listener { blank, blanked, shape_of }
 import ./names
 import ./operators { Operator }
-import ./parts { Label, Piece }
+import ./parts { Label, Segment }
 import ./spelling { first_word, is_connective, is_operand, is_the_readers }
 import ./strings
 import ./terms { Atom, Term }
 
-pub fn words_of_piece(piece: Piece, detail: Detail) -> Text {
-  claim says_piece(result.parts(' '), piece)
+pub fn words_of_segment(segment: Segment, detail: Detail) -> Text {
+  claim says_segment(result.parts(' '), segment)
 
-  words = words_of(piece.term, detail)
-  proof label_comes_first(piece.label, words)
-  match piece.label {
+  words = words_of(segment.term, detail)
+  proof label_comes_first(segment.label, words)
+  match segment.label {
     :statement => words
     :part(number) => "where part {number} is {words}"
     :continuing => "continuing {words}"

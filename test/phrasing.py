@@ -81,19 +81,19 @@ def is_balanced(tokens):
 
 
 def is_one_string(tokens):
-    """It may be written in several pieces, and have parentheses around it."""
+    """It may be written as several literals, and have parentheses around it."""
     return is_balanced(tokens) and all(each.type == tokenize.STRING or each.string in "()" for each in tokens)
 
 
-def check_ranges(source, phrases, pieces):
+def check_ranges(source, phrases, segments):
     """A range has just the operands that its phrase stands for. The phrases of one part or statement
     follow each other with no gap, and together close each bracket that they open."""
-    parts = {number: list(run) for number, run in itertools.groupby(pieces, lambda piece: piece.number)}
+    parts = {number: list(run) for number, run in itertools.groupby(segments, lambda segment: segment.number)}
     in_f_strings, left = set(), iter(phrases)
-    for number, own_pieces in parts.items():
-        own = [next(left) for _ in own_pieces]
-        for phrase, piece in zip(own, own_pieces):
-            meant = list(operands_meant(piece.tree, parts, in_f_strings, number in in_f_strings))
+    for number, own_segments in parts.items():
+        own = [next(left) for _ in own_segments]
+        for phrase, segment in zip(own, own_segments):
+            meant = list(operands_meant(segment.tree, parts, in_f_strings, number in in_f_strings))
             assert list(operands_written(source.tokens_in(phrase))) == (["string"] if number in in_f_strings else meant), phrase
             assert {phrase.start, phrase.end} <= source.edges, phrase
         if number in in_f_strings:
@@ -114,9 +114,9 @@ def check(source, heard, detail):
             tree = with_written_strings(trees.whole_tree(in_full), written)
             if detail != "full":
                 shortened.check(sentence, tree, detail)
-            pieces = trees.pieces_of(speaker.gist_of(tree) if detail == "brief" else tree)
+            segments = trees.segments_of(speaker.gist_of(tree) if detail == "brief" else tree)
             phrases = [phrase for _, phrase, _ in sentence]
-            expected = [speaker.say_piece(piece, detail) for piece in pieces]
+            expected = [speaker.say_segment(segment, detail) for segment in segments]
             assert [phrase.words.removeprefix("here, ") for phrase in phrases] == expected, (phrases, expected)
             if source.has_good_tokens:
-                check_ranges(source, phrases, pieces)
+                check_ranges(source, phrases, segments)

@@ -134,9 +134,9 @@ def words_in(tree, detail, lowest):
             return [f"part {number}"]
 
 
-def say_piece(piece, detail):
-    words = words_in(piece.tree, detail, 0)
+def say_segment(segment, detail):
+    words = words_in(segment.tree, detail, 0)
     while words[-1].startswith("end "):
         words.pop()
-    label = ["continuing"] if piece.is_continuing else [f"where part {piece.number} is"] * (piece.number > 0)
+    label = ["continuing"] if segment.is_continuing else [f"where part {segment.number} is"] * (segment.number > 0)
     return " ".join(label + words)

@@ -7,7 +7,7 @@ import listener
 # A run of operators of one level. Any other operand is (kind, value), or None if it's silent.
 Run = collections.namedtuple("Run", "level first links")
 Part = collections.namedtuple("Part", "tree")
-Piece = collections.namedtuple("Piece", "number is_continuing tree")
+Segment = collections.namedtuple("Segment", "number is_continuing tree")
 
 OPERATORS_BY_LEVEL = """yield, yielding from; comma, inserting, then; being, typed, defaulting to, maps to,
     star, double star, slash, everything, onward, up to, stepping, via str, via repr, via ascii, styled;
@@ -84,11 +84,11 @@ def cut(tree):
     return runs
 
 
-def pieces_of(tree):
+def segments_of(tree):
     """The statement itself is number 0."""
     parts = []
     statement = numbered(with_parts(tree, 20), parts)
-    return [Piece(number, at > 0, run) for number, part in enumerate([statement, *parts]) for at, run in enumerate(cut(part))]
+    return [Segment(number, at > 0, run) for number, part in enumerate([statement, *parts]) for at, run in enumerate(cut(part))]
 
 
 def whole_tree(sentence):

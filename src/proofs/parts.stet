@@ -1,4 +1,4 @@
-// Why the pieces of a term fit back together.
+// Why the segments of a term fit back together.
 part of parts
 
 spec fn shapes_of(parts: [Term]) -> [Shape] { parts.map(part => shape_of(part)) }

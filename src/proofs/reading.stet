@@ -2,23 +2,24 @@
 part of reading
 
 spec fn says_whole(phrases: [Phrase], term: Term) -> Bool {
-  any pieces: List<Piece> {
-    says_pieces(phrases, pieces) and rejoined(pieces) == shape_of(term)
+  any segments: List<Segment> {
+    says_segments(phrases, segments) and rejoined(segments) == shape_of(term)
   }
 }
 
-spec fn says_pieces(phrases: [Phrase], pieces: [Piece]) -> Bool {
-  phrases.size == pieces.size
-    and every at, piece in pieces { wording.says_piece(phrases[at].words.parts(' '), piece) }
+spec fn says_segments(phrases: [Phrase], segments: [Segment]) -> Bool {
+  phrases.size == segments.size and every at, segment in segments {
+    wording.says_segment(phrases[at].words.parts(' '), segment)
+  }
 }
 
 spec fn are_alike(a: [Shape], b: [Shape]) -> Bool {
   a.size == b.size and every at, shape in a { blank(shape) == blank(b[at]) }
 }
 
-spec fn are_pieces_alike(a: [Piece], b: [Piece]) -> Bool {
-  a.size == b.size and every at, piece in a {
-    piece.label == b[at].label and blank(shape_of(piece.term)) == blank(shape_of(b[at].term))
+spec fn are_segments_alike(a: [Segment], b: [Segment]) -> Bool {
+  a.size == b.size and every at, segment in a {
+    segment.label == b[at].label and blank(shape_of(segment.term)) == blank(shape_of(b[at].term))
   }
 }
 
@@ -26,24 +27,26 @@ proof fn statements_match(a: Term, a_phrases: [Phrase], b: Term, b_phrases: [Phr
   require says_whole(a_phrases, a), says_whole(b_phrases, b), has_same_words(a_phrases, b_phrases)
   claim blank(shape_of(a)) == blank(shape_of(b))
 
-  prove every a_pieces: List<Piece> {
-    every b_pieces: List<Piece> {
-      if says_pieces(a_phrases, a_pieces)
-          and says_pieces(b_phrases, b_pieces)
-          and rejoined(a_pieces) == shape_of(a)
-          and rejoined(b_pieces) == shape_of(b) {
+  prove every a_segments: List<Segment> {
+    every b_segments: List<Segment> {
+      if says_segments(a_phrases, a_segments)
+          and says_segments(b_phrases, b_segments)
+          and rejoined(a_segments) == shape_of(a)
+          and rejoined(b_segments) == shape_of(b) {
         blank(shape_of(a)) == blank(shape_of(b))
       }
     }
   } by {
-    pieces_match(a_pieces, a_phrases, b_pieces, b_phrases)
-    rejoined_alike(a_pieces, b_pieces)
+    segments_match(a_segments, a_phrases, b_segments, b_phrases)
+    rejoined_alike(a_segments, b_segments)
   }
 }
 
-proof fn pieces_match(a: [Piece], a_phrases: [Phrase], b: [Piece], b_phrases: [Phrase]) {
-  require says_pieces(a_phrases, a), says_pieces(b_phrases, b), has_same_words(a_phrases, b_phrases)
-  claim are_pieces_alike(a, b)
+proof fn segments_match(a: [Segment], a_phrases: [Phrase], b: [Segment], b_phrases: [Phrase]) {
+  require says_segments(a_phrases, a),
+    says_segments(b_phrases, b),
+    has_same_words(a_phrases, b_phrases)
+  claim are_segments_alike(a, b)
 
   prove every at in 0..a.size {
     a[at].label == b[at].label and blank(shape_of(a[at].term)) == blank(shape_of(b[at].term))
@@ -52,8 +55,8 @@ proof fn pieces_match(a: [Piece], a_phrases: [Phrase], b: [Piece], b_phrases: [P
   }
 }
 
-proof fn rejoined_alike(a: [Piece], b: [Piece]) {
-  require are_pieces_alike(a, b)
+proof fn rejoined_alike(a: [Segment], b: [Segment]) {
+  require are_segments_alike(a, b)
   claim if rejoined(a) is some(one) and rejoined(b) is some(other) { blank(one) == blank(other) }
 
   gathered_alike(a, b)
@@ -62,8 +65,8 @@ proof fn rejoined_alike(a: [Piece], b: [Piece]) {
   }
 }
 
-proof fn gathered_alike(a: [Piece], b: [Piece]) {
-  require are_pieces_alike(a, b)
+proof fn gathered_alike(a: [Segment], b: [Segment]) {
+  require are_segments_alike(a, b)
   decreases a.size
   claim if gathered(a) is some(one) and gathered(b) is some(other) { are_alike(one, other) }
 

@@ -2,9 +2,9 @@
 // token at a time: neither of two phrases can have a first token that's longer than the other's.
 part of wording
 
-pub spec fn says_piece(words: [[u8]], piece: Piece) -> Bool {
-  label = label_words(piece.label)
-  label.is_prefix_of(words) and says(words[label.size..], piece.term)
+pub spec fn says_segment(words: [[u8]], segment: Segment) -> Bool {
+  label = label_words(segment.label)
+  label.is_prefix_of(words) and says(words[label.size..], segment.term)
 }
 
 spec fn label_words(label: Label) -> [[u8]] {
@@ -249,8 +249,8 @@ proof fn terms_match(words: [[u8]], a: Term, b: Term) {
 }
 
 // Two phrases that have the same words have the same label, operators, parts and grouping.
-pub proof fn phrases_match(a: Piece, a_text: [u8], b: Piece, b_text: [u8]) {
-  require says_piece(a_text.parts(' '), a), says_piece(b_text.parts(' '), b)
+pub proof fn phrases_match(a: Segment, a_text: [u8], b: Segment, b_text: [u8]) {
+  require says_segment(a_text.parts(' '), a), says_segment(b_text.parts(' '), b)
   claim if a_text == b_text {
     a.label == b.label and blank(shape_of(a.term)) == blank(shape_of(b.term))
   }

@@ -86,6 +86,9 @@ fn Nester.depends_on_tab_width(self, header: Piece, at: Int) -> Bool {
 // Takes all the pieces that belong to a header or a broken piece.
 fn Nester.block_under(edit self, header: Piece) -> List<Node> {
   var nodes = List<Node>()
+
+  // Only the leading pieces need this test. The first that passes it sets the margin, and a later
+  // one is broken anyway unless both its measures equal the margin's, when it would pass too.
   while @depends_on_tab_width(header, @at) { nodes.push(@broken()) }
 
   margin = @pieces.get(@at)?.indent else return nodes

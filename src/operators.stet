@@ -137,6 +137,10 @@ pub table Operator  | level: Level | words: Str            | closer: Str {
   ellipsis          | 19           | "ellipsis"            | ""
 }
 
+// The arithmetic and bitwise operators have the levels from `|` to `**`.
+pub const loosest_arithmetic = Operator.bit_or.level
+pub const tightest_arithmetic = Operator.power.level
+
 pub fn Operator.is_bracket(self) -> Bool { not @closer.is_empty() }
 
 test "no two operators or closers sound the same" {

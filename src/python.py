@@ -36,16 +36,22 @@ def parse(file):
 
 
 def decode(file):
+    """Returns a draft's text, and where its stray bytes are. An error handler could note those in
+    one pass, but calling back into Python for each is several times slower than decoding again."""
     file = with_line_feeds(file)
     try:
         text = text_of(file)
     except (SyntaxError, ValueError, LookupError):
         return None
+
+    # If dropping the stray bytes gives the same text as replacing them, there are none.
     if text == text_of(file, stray_bytes="ignore"):
         return Decoded(text, [])
 
     # Only UTF-8 can have stray bytes. Masking each real U+FFFD leaves the others at their offsets.
     masked = text_of(file.replace(REPLACEMENT, b"???")).encode()
+
+    # The `.*` is for speed. It passes over the rest of the line, where only the first one matters.
     return Decoded(text, [found.start() for found in re.finditer(REPLACEMENT + b".*", masked)])
 
 

@@ -5,7 +5,7 @@ import ./detail { Detail }
 import ./grouping { Token, spoken }
 import ./listener { blank, blanked, shape_of }
 import ./names
-import ./operators { Operator }
+import ./operators { Operator, loosest_arithmetic, tightest_arithmetic }
 import ./parts { Label, Segment }
 import ./spelling { first_word, is_connective, is_operand, is_the_readers }
 import ./strings
@@ -44,7 +44,9 @@ fn texts_of(tokens: [Token], detail: Detail) -> List<Text> {
 fn may_follow(token: Token, next: Token) -> Bool {
   match (token, next) {
     (:atom(_), :atom(_) | :operator(:negative | :with_block)) => false
-    (:operator(operator), :operator(:equals)) => not (10 <= operator.level <= 16)
+    // "Plus" and then "equals" would sound like `+=`.
+    (:operator(operator), :operator(:equals)) =>
+      not (loosest_arithmetic <= operator.level <= tightest_arithmetic)
     (:operator(:same), :operator(:negation | :not_member)) => false
     (:operator(:negation), :operator(:member)) => false
     (:operator(:else_block), :operator(:if_block)) => false

@@ -66,7 +66,7 @@ spec fn may_begin_next(token: Token, word: [u8]) -> Bool {
 
 // Whether a word after an operator would make it into another.
 spec fn runs_on(operator: Operator, word: [u8]) -> Bool {
-  (word == "equals".bytes and 10 <= operator.level <= 16)
+  (word == "equals".bytes and loosest_arithmetic <= operator.level <= tightest_arithmetic)
     or (word == "not".bytes and operator == :same)
     or (word == "in".bytes and operator == :negation)
     or (word == "if".bytes and operator == :else_block)
@@ -91,7 +91,8 @@ proof fn is_one_word_longer(short: Operator, long: Operator) {
     :not_same => short == :same
     :not_member => short == :negation
     :elif_block => short == :else_block
-    else => last_word(long) == "equals".bytes and 10 <= short.level <= 16
+    else =>
+      last_word(long) == "equals".bytes and loosest_arithmetic <= short.level <= tightest_arithmetic
   }
 }
 

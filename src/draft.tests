@@ -29,7 +29,7 @@ test "a piece is broken if it's indented differently from the first in its block
   expect laid_out("if a:\n\tb\n        c") == ["if a:", " b", " !c"]
 }
 
-test "or if only a tab's width puts it further in, and then it isn't the first in its block" {
+test "a piece that only a tab's width puts further in is broken, and isn't its block's first" {
   expect laid_out("if a:\n  if b:\n\tc\n\td\n   e") == ["if a:", " if b:", "  !c", "  !d", "  e"]
   expect laid_out("if a:\n  b c\n\td\n   e") == ["if a:", " !b c", "  !d", "  e"]
   expect laid_out("if a:\n  match b:\n\tcase 1: c") == ["if a:", " !match b:", "  !case 1: c"]
@@ -100,12 +100,12 @@ test "a draft is refused if Python names no line" {
   expect parse("-".repeat(100_000) + "x") fails Refusal { line: none, .. }
 }
 
-test "or if it has a stray byte that would have to be said" {
+test "a draft is refused if it has a stray byte that would have to be said" {
   (before, after) = each(("a = '", "'"), ("a b\n'", "'"), ("a b\nc", ""), ("a b  # ", ""))
   expect parse(concat([before, [0xe9], after])) fails Refusal { .. }
 }
 
-test "any other comment may have a stray byte, and any line may have U+FFFD" {
+test "a comment that's on no broken line may have a stray byte, and any line may have U+FFFD" {
   (before, after) = each(("# ", "\na b"), ("a  # ", "\nb c"), ("(a  # ", "\n)\nb c"))
   expect parse(concat([before, [0xe9], after])).mistake?.message == "invalid syntax"
   expect parse("a b \u{fffd}").mistake?.line == 1
@@ -213,7 +213,7 @@ fn is_in_constant(node: Node, offset: Int) -> Bool {
     or node.children.any(child => is_in_constant(child, offset))
 }
 
-test "if its strings are closed, none is taken for code or a comment, and no code for a string" (
+test "if all strings are closed, none is taken for code or a comment, and no code for a string" (
   tokens: List<Token>,
 ) {
   code = tokens.map(token => token.text()).join("")

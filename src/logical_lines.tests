@@ -15,7 +15,7 @@ test "a logical line lasts while a bracket, a string or a backslash keeps it ope
   expect whole(each("\na", " # note\na")) == []
 }
 
-test "one that can't be Python is given up" {
+test "a logical line that can't be Python is given up" {
   expect whole(each("f(a\nb\n", "'a\nb'", "'''a\n", "a \\\n", "a) + (\n)", "a \\ b")) is none
   expect whole("(".repeat(200) + ")".repeat(200)) is not none
   expect whole("(".repeat(201) + ")".repeat(201)) is none

@@ -3,6 +3,7 @@
 import random
 
 import checks
+from sources import Source
 
 # Each header is followed by those that may come after it, and then by those that may come last.
 COMPOUNDS = [
@@ -46,7 +47,7 @@ def clause(rng, header, depth):
 if __name__ == "__main__":
     rng = random.Random(1)
     for _ in range(30):
-        source = checks.Source("\n".join([*block(rng, 0), *block(rng, 0)]).encode())
+        source = Source("\n".join([*block(rng, 0), *block(rng, 0)]).encode())
         checks.check_full_reading(source)
         for _ in range(4):
             checks.check_shortened_reading(source, rng)

@@ -7,6 +7,7 @@ import sys
 import unicodedata
 
 import checks
+from sources import Source
 from speaker import INVISIBLE, READERS_WORDS, STRING_WORDS
 
 NEIGHBORS = ["x'", "'s", "é", "α", "Ж", "甲", "ー", "कि", "ب", "٣", "·", "‿", "\u0301", "\ufe0f", "\u3164"]
@@ -35,7 +36,7 @@ def disguises_of(word):
 def check(texts):
     """Each text is read as a string, and as a name if it can be one."""
     lines = [*map(ascii, texts), *filter(str.isidentifier, texts)]
-    checks.check_whole_readings(checks.Source("\n".join(lines).encode()))
+    checks.check_whole_readings(Source("\n".join(lines).encode()))
 
 
 rng = random.Random(1)

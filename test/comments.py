@@ -7,6 +7,8 @@ import blocks
 import checks
 import draft_checks
 import drafts
+from program import REACHES
+from sources import Source
 
 COMMENTS = ["#", "# note", "#note \t", "## it's # 1", "# '''", '# "a', "# a \\", "#\té, unquote: end if (b) c.\f"]
 INDENTS = ["", "", " ", "  ", "   ", "    ", "      ", "\t", "  \f "]
@@ -26,11 +28,11 @@ def with_comments(text, rng):
 def requests_for(text, rng):
     for number, line in enumerate(text.split("\n"), 1):
         if "#" in line:
-            yield (number, rng.randint(0, len(line)) + 1), rng.choice([*checks.REACHES]), rng.choice([0, 2, 5, 99])
+            yield (number, rng.randint(0, len(line)) + 1), rng.choice([*REACHES]), rng.choice([0, 2, 5, 99])
 
 
 def check_file(text, rng):
-    source = checks.Source(text.encode())
+    source = Source(text.encode())
     for request in requests_for(text, rng):
         try:
             checks.checked_reading(source, *request)

@@ -3,9 +3,9 @@ import ast
 import re
 import warnings
 
-import checks
 import draft_layout
 import following
+from program import REACHES, reading_of
 from speaker import say_string
 
 warnings.simplefilter("ignore")
@@ -20,7 +20,7 @@ def mistake_in(text):
 
 def reading_after_mistake(text, *arguments):
     error = mistake_in(text)
-    first, *phrases = checks.reading_of(text.encode(), *arguments, "--draft")
+    first, *phrases = reading_of(text.encode(), *arguments, "--draft")
     end = error.lineno, len(text.split("\n")[error.lineno - 1]) + 1
     assert first == ((error.lineno, 1), end, f"can't parse line {error.lineno}, {say_string(error.msg, 'full')}"), first
     return phrases
@@ -44,22 +44,22 @@ def checked_reading(text, cursor, detail, reach):
     entries = draft_layout.entries_of(text)
     phrases = reading_after_mistake(text, "%d:%d" % cursor, "-d", detail, *([] if reach is None else ["-r", reach]))
     comments = draft_layout.comments_of(text, entries)
-    following.follow(entries, comments, phrases, cursor, detail, checks.REACHES[detail] if reach is None else reach)
+    following.follow(entries, comments, phrases, cursor, detail, REACHES[detail] if reach is None else reach)
     return phrases
 
 
 def check(text, rng):
     """Returns the full reading, less its first phrase if the text has a mistake."""
     if not mistake_in(text):
-        phrases = checks.reading_of(text.encode(), 1, "--draft", "-d", "full")
-        assert phrases == checks.reading_of(text.encode(), 1, "-d", "full"), text
+        phrases = reading_of(text.encode(), 1, "--draft", "-d", "full")
+        assert phrases == reading_of(text.encode(), 1, "-d", "full"), text
         return phrases
     try:
         lines = text.split("\n")
         phrases = checked_reading(text, (1, 1), "full", None)
         check_nothing_is_missing(text, phrases)
 
-        line, detail, reach = rng.randrange(len(lines)), rng.choice([*checks.REACHES]), rng.choice([0, 0, 1, 3])
+        line, detail, reach = rng.randrange(len(lines)), rng.choice([*REACHES]), rng.choice([0, 0, 1, 3])
         cursor = line + 1, rng.randint(0, len(lines[line])) + 1
         checked_reading(text, cursor, detail, reach)
     except Exception as error:

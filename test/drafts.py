@@ -4,8 +4,8 @@ import pathlib
 import random
 import re
 
-import checks
 import draft_checks
+from program import reading_of
 
 # Each is followed by lines that are further in, more often than not.
 HEADERS = [
@@ -43,7 +43,7 @@ def with_tabs(text, rng):
 def check_typing(text, rng, count):
     """Leaves off the end of a line. What's unbroken on the other lines has to keep its words."""
     words_at = {}
-    for phrase in checks.reading_of(text.encode(), 1, "-d", "full"):
+    for phrase in reading_of(text.encode(), 1, "-d", "full"):
         words_at.setdefault(phrase[:2], set()).add(phrase.words.removeprefix("here, "))
     for _ in range(count):
         lines = text.split("\n")

@@ -7,6 +7,7 @@ import random
 
 import checks
 import listener
+from sources import Source
 
 OPERATORS = "+ - * @ / // % ** << >> | ^ & and or < <= > >= == != is in".split() + ["is not", "not in"]
 FORMS = [f"$ {operator} $" for operator in OPERATORS] + """-$; +$; ~$; not $; await $; yield $;
@@ -95,7 +96,7 @@ def random_strings(rng):
 
 
 def check(lines):
-    checks.check_whole_readings(checks.Source("\n".join(lines).encode()))
+    checks.check_whole_readings(Source("\n".join(lines).encode()))
 
 
 if __name__ == "__main__":

@@ -2,11 +2,11 @@
 """Reads very long and very deep files, none of which may crash the program or take it for ever."""
 import time
 
-import checks
+from program import reading_of
 
 
 def words_of(text, *arguments):
-    return [phrase.words for phrase in checks.reading_of(text.encode(errors="surrogateescape"), *arguments)]
+    return [phrase.words for phrase in reading_of(text.encode(errors="surrogateescape"), *arguments)]
 
 
 def times_heard(word, text):

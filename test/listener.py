@@ -65,6 +65,13 @@ def as_heard(text):
     return "".join(heard)
 
 
+def value_as_heard(value):
+    """The same for a constant's value, if it's a string or bytes."""
+    if isinstance(value, bytes):
+        return as_heard(value.decode("latin-1")).encode("latin-1")
+    return as_heard(value) if isinstance(value, str) else value
+
+
 class Words:
     def __init__(self, text):
         self.left = text.split(" ")[::-1]

@@ -12,32 +12,15 @@ import speaker
 import trees
 
 
-def as_heard(value):
-    return listener.as_heard(value.decode("latin-1")).encode("latin-1") if isinstance(value, bytes) else listener.as_heard(value)
-
-
-def strings_in(source):
-    """Lists (position, value). Those in an f-string have its position."""
-    strings, pending = [], [(ast.parse(source.text), None)]
-    while pending:
-        node, position = pending.pop()
-        if isinstance(node, (ast.Constant, ast.JoinedStr)):
-            position = position or source.position(node.lineno, node.col_offset)
-        if isinstance(node, ast.Constant) and isinstance(node.value, (str, bytes)):
-            strings.append((position, node.value))
-        pending += [(child, position) for child in ast.iter_child_nodes(node)][::-1]
-    return sorted(strings, key=lambda each: each[0])
-
-
 def with_written_strings(tree, written):
     """A listener can't tell "aB" from "a B", but they're one word and two, so the source is asked."""
     if isinstance(tree, trees.Run):
         return trees.with_operands(tree, [with_written_strings(each, written) for each in trees.operands_of(tree)])
     if tree and tree[0] == "string":
-        heard = as_heard(ast.literal_eval(tree[1]))
+        heard = listener.value_as_heard(ast.literal_eval(tree[1]))
         if not heard:  # f"" has no string in Python's tree.
             return "string", heard
-        return "string", written.pop(next(at for at, value in enumerate(written) if as_heard(value) == heard))
+        return "string", written.pop(next(at for at, value in enumerate(written) if listener.value_as_heard(value) == heard))
     return tree
 
 

@@ -5,8 +5,9 @@ import random
 import sysconfig
 
 import checks
+from sources import Source
 
-awkward = checks.Source((pathlib.Path(__file__).parent / "awkward.txt").read_bytes())
+awkward = Source((pathlib.Path(__file__).parent / "awkward.txt").read_bytes())
 checks.check_whole_readings(awkward)
 for seed in range(60):
     checks.check_shortened_reading(awkward, random.Random(seed))

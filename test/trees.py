@@ -1,5 +1,5 @@
 """A plain version of how a statement is split into phrases, written from NOTES.md. It starts from
-the tree that a full reading gives, which checks.py has compared with Python's."""
+the tree that a full reading gives, which round_trip.py has compared with Python's."""
 import collections
 
 import listener

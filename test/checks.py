@@ -1,7 +1,6 @@
 """Chooses which readings of a file to ask for, and puts each through the checks that suit it."""
 import ast
 import random
-import warnings
 
 import cross_checks
 import following
@@ -34,10 +33,12 @@ def check_full_reading(source):
 
 
 def checked_reading(source, cursor, detail, reach):
-    """With no reach, the level of detail has its own."""
-    phrases = reading_of(source.file, "%d:%d" % cursor, "--detail", detail, *([] if reach is None else ["--reach", reach]))
-    heard = following.follow(source.entries, source.comments, phrases, cursor, detail, REACHES[detail] if reach is None else reach)
-    phrasing.check(source, heard, detail)
+    """Takes a Source or a Draft. With no reach, the level of detail has its own."""
+    phrases = source.read("%d:%d" % cursor, "--detail", detail, *([] if reach is None else ["--reach", reach]))
+    reach = REACHES[detail] if reach is None else reach
+    heard = following.follow(source.entries, source.comments, phrases, cursor, detail, reach)
+    if isinstance(source, Source):  # Python has no tree or tokens for a draft.
+        phrasing.check(source, heard, detail)
     return phrases
 
 
@@ -63,7 +64,6 @@ def check_shortened_reading(source, rng):
 
 def check_file(path):
     """Returns how many statements it checked. Some of Python's own test files aren't valid."""
-    warnings.simplefilter("ignore")
     try:
         if not ast.parse(path.read_bytes()).body:
             return 0

@@ -5,10 +5,9 @@ import random
 
 import blocks
 import checks
-import draft_checks
 import drafts
 from program import REACHES
-from sources import Source
+from sources import Draft, Source, mistake_in
 
 COMMENTS = ["#", "# note", "#note \t", "## it's # 1", "# '''", '# "a', "# a \\", "#\té, unquote: end if (b) c.\f"]
 INDENTS = ["", "", " ", "  ", "   ", "    ", "      ", "\t", "  \f "]
@@ -31,33 +30,25 @@ def requests_for(text, rng):
             yield (number, rng.randint(0, len(line)) + 1), rng.choice([*REACHES]), rng.choice([0, 2, 5, 99])
 
 
-def check_file(text, rng):
-    source = Source(text.encode())
-    for request in requests_for(text, rng):
+def check_each_hash(source, rng):
+    for request in requests_for(source.text, rng):
         try:
             checks.checked_reading(source, *request)
         except AssertionError as error:
-            raise AssertionError(f"at {request} in {text!r}") from error
-
-
-def check_draft(text, rng):
-    for request in requests_for(text, rng):
-        try:
-            draft_checks.checked_reading(text, *request)
-        except AssertionError as error:
-            raise AssertionError(f"at {request} in the draft {text!r}") from error
+            raise AssertionError(f"at {request} in {source.text!r}") from error
 
 
 def check_made_up(rng):
     for _ in range(12):
         lines = ["if a:", *(" " + each for each in rng.sample(STRINGS, 2)), " if b:", *blocks.block(rng, 2)]
-        check_file(with_comments("\n".join(lines) + rng.choice(["", "\nc", "\nelse: c"]), rng), rng)
+        text = with_comments("\n".join(lines) + rng.choice(["", "\nc", "\nelse: c"]), rng)
+        check_each_hash(Source(text.encode()), rng)
     for _ in range(60):
-        if draft_checks.mistake_in(text := with_comments(drafts.made_up(rng), rng)):
-            check_draft(text, rng)
+        if mistake_in(text := with_comments(drafts.made_up(rng), rng)):
+            check_each_hash(Draft(text), rng)
 
 
 if __name__ == "__main__":
     rng = random.Random(1)
-    check_file((pathlib.Path(__file__).parent / "awkward.txt").read_text(), rng)
+    check_each_hash(Source((pathlib.Path(__file__).parent / "awkward.txt").read_bytes()), rng)
     check_made_up(rng)

@@ -1,29 +1,9 @@
 """Runs the built program on a draft, and checks its reading."""
-import ast
 import re
-import warnings
 
-import draft_layout
-import following
+from checks import checked_reading
 from program import REACHES, reading_of
-from speaker import say_string
-
-warnings.simplefilter("ignore")
-
-
-def mistake_in(text):
-    try:
-        ast.parse(text.encode())
-    except SyntaxError as error:
-        return error
-
-
-def reading_after_mistake(text, *arguments):
-    error = mistake_in(text)
-    first, *phrases = reading_of(text.encode(), *arguments, "--draft")
-    end = error.lineno, len(text.split("\n")[error.lineno - 1]) + 1
-    assert first == ((error.lineno, 1), end, f"can't parse line {error.lineno}, {say_string(error.msg, 'full')}"), first
-    return phrases
+from sources import Draft, mistake_in
 
 
 def check_nothing_is_missing(text, phrases):
@@ -39,15 +19,6 @@ def check_nothing_is_missing(text, phrases):
         assert re.fullmatch(r"[ \t\f;]*(\\|#.*)?", line), line
 
 
-def checked_reading(text, cursor, detail, reach):
-    """With no reach, the level of detail has its own."""
-    entries = draft_layout.entries_of(text)
-    phrases = reading_after_mistake(text, "%d:%d" % cursor, "-d", detail, *([] if reach is None else ["-r", reach]))
-    comments = draft_layout.comments_of(text, entries)
-    following.follow(entries, comments, phrases, cursor, detail, REACHES[detail] if reach is None else reach)
-    return phrases
-
-
 def check(text, rng):
     """Returns the full reading, less its first phrase if the text has a mistake."""
     if not mistake_in(text):
@@ -55,13 +26,13 @@ def check(text, rng):
         assert phrases == reading_of(text.encode(), 1, "-d", "full"), text
         return phrases
     try:
-        lines = text.split("\n")
-        phrases = checked_reading(text, (1, 1), "full", None)
+        draft, lines = Draft(text), text.split("\n")
+        phrases = checked_reading(draft, (1, 1), "full", None)
         check_nothing_is_missing(text, phrases)
 
         line, detail, reach = rng.randrange(len(lines)), rng.choice([*REACHES]), rng.choice([0, 0, 1, 3])
         cursor = line + 1, rng.randint(0, len(lines[line])) + 1
-        checked_reading(text, cursor, detail, reach)
+        checked_reading(draft, cursor, detail, reach)
     except Exception as error:
         raise AssertionError(f"in the draft {text!r}") from error
     return phrases

@@ -1,14 +1,19 @@
-"""What the checks know about a file that's being read."""
+"""What the checks know about a file that's being read: a Source if Python can parse it, or a Draft."""
 import ast
 import importlib.util
 import io
 import tokenize
+import warnings
 from bisect import bisect_left
 
+import draft_layout
 import following
 import layout
 from comment_layout import comment_at
 from program import reading_of
+from speaker import say_string
+
+warnings.simplefilter("ignore")
 
 
 class Source:
@@ -32,8 +37,11 @@ class Source:
         self.strings = strings_in(self)
         # Python 3.11's tokenize module can't read some rare names that its parser can.
         self.has_good_tokens = not any(each.type == tokenize.ERRORTOKEN for each in self.tokens)
-        self.full_reading = reading_of(file, 1, "--detail", "full")
+        self.full_reading = self.read(1, "--detail", "full")
         self.in_full = following.follow(self.entries, self.comments, self.full_reading, (1, 1), "full", None)
+
+    def read(self, *arguments):
+        return reading_of(self.file, *arguments)
 
     def position(self, line, offset):
         return line, len(self.lines[line - 1].encode()[:offset].decode()) + 1
@@ -60,3 +68,28 @@ def strings_in(source):
             strings.append((position, node.value))
         pending += [(child, position) for child in ast.iter_child_nodes(node)][::-1]
     return sorted(strings, key=lambda each: each[0])
+
+
+def mistake_in(text):
+    try:
+        ast.parse(text.encode())
+    except SyntaxError as error:
+        return error
+
+
+class Draft:
+    """A draft's mistake, and its entries and comments as the plain version finds them."""
+
+    def __init__(self, text):
+        self.text = text
+        self.mistake = mistake_in(text)
+        self.entries = draft_layout.entries_of(text)
+        self.comments = draft_layout.comments_of(text, self.entries)
+
+    def read(self, *arguments):
+        """Checks the phrase that gives the mistake, and returns the rest."""
+        first, *phrases = reading_of(self.text.encode(), *arguments, "--draft")
+        line, message = self.mistake.lineno, say_string(self.mistake.msg, "full")
+        end = line, len(self.text.split("\n")[line - 1]) + 1
+        assert first == ((line, 1), end, f"can't parse line {line}, {message}"), first
+        return phrases

@@ -1,6 +1,9 @@
-"""A slow, plain version of how a draft is split and which pieces are broken. It follows the
-ticket's words and NOTES.md, asks Python about the rest, and shares nothing with the program."""
+"""A slow, plain version of how a draft is split and which pieces are broken. It follows "In a
+draft" in NOTES.md, and README.md's limits on where a broken statement stops. The numbered rules are
+the five ways for a piece to be broken. It asks Python about the rest, and shares nothing with the
+program."""
 import ast
+import collections
 import dataclasses
 import re
 
@@ -24,6 +27,10 @@ PLACES = {
     "try branch": "try: 0\n%s",
 }
 
+# These have offsets in the text. A logical line ends past its last line break, and a line before it.
+LogicalLine = collections.namedtuple("LogicalLine", "start end is_closed code_start code_end hashes")
+Line = collections.namedtuple("Line", "start end said_at said")
+
 
 @dataclasses.dataclass(eq=False)
 class Piece:
@@ -32,12 +39,18 @@ class Piece:
     start: tuple
     end: tuple
     code: str
-    word: str
+    word: str  # its first
     places: dict  # the statements that Python makes of it, in each place that accepts it
     is_broken: bool = False
-    parent: "Piece" = None
+    parent: "Piece" = None  # only the piece that stands for the whole file has none
     under: list = None
     statement: list = None  # for a branch, the pieces that it continues
+
+
+def position(text, offset, origin=(1, 1)):
+    """Gives the line and column of an offset, in a text that begins at `origin`."""
+    *earlier, last = text[:offset].split("\n")
+    return origin[0] + len(earlier), len(last) + (1 if earlier else origin[1])
 
 
 def indent_of(text):
@@ -71,17 +84,30 @@ def places_for(code):
     return {name: found for name, found in places.items() if found}
 
 
-def tokens_of_logical_line(text, start):
-    """Returns those that aren't white space, and where the line ends."""
-    tokens, depth = [], 0
+def logical_line_at(text, start):
+    """One that's never closed takes the rest of the text."""
+    code, hashes, depth, end, is_closed = [], [], 0, len(text), False
     for token in TOKEN.finditer(text, start):
         if token[0] == "\n" and depth == 0:
+            end, is_closed = token.end(), True
             break
         depth = max(0, depth + (token[0] in "([{") - (token[0] in ")]}"))
-        tokens += [token] * bool(token[0].strip(BLANK + "\n"))
-    else:
-        return tokens, None
-    return tokens, token.start()
+        if token["comment"]:
+            hashes.append(token.start())
+        elif token[0].strip(BLANK + "\n") and not token["join"]:
+            code.append(token)
+    code_start, code_end = (code[0].start(), code[-1].end()) if code else (start, start)
+    return LogicalLine(start, end, is_closed, code_start, code_end, hashes)
+
+
+def lines_of(text, logical):
+    """Yields those that are neither blank nor comments. White space after a last backslash is said."""
+    for line in re.compile("[^\n]+").finditer(text, logical.start, logical.end):
+        said, said_at = line[0].strip(BLANK), line.start() + len(indent_of(line[0]))
+        if said.endswith("\\"):
+            said = line[0].lstrip(BLANK)
+        if said and said_at not in logical.hashes:
+            yield Line(line.start(), line.end(), said_at, said)
 
 
 def closed_strings(text):
@@ -91,51 +117,52 @@ def closed_strings(text):
     return strings if are_closed else []
 
 
-def pieces_of(text):
-    """Also returns where each comment begins."""
-    text += "\n" * (not text.endswith("\n"))
-    pieces, hashes, start, strings = [], [], 0, closed_strings(text)
+def end_of_broken(text, logical, strings):
+    """Where a piece stops if Python won't accept it. That's never inside one of `strings`."""
 
     def can_stop_at(line_break):
         return not any(each.start() < line_break < each.end() for each in strings)
 
-    def position(offset):
-        return text.count("\n", 0, offset) + 1, offset - text.rfind("\n", 0, offset)
+    first, *later = lines_of(text, logical)
+    code_end = next((each for each in logical.hashes if first.start <= each < first.end), first.end)
+    if text[first.start : code_end].rstrip(BLANK).endswith(":") and can_stop_at(first.end):
+        return first.end + 1
 
+    for line in later:
+        is_further_in = width(indent_of(text[line.start :])) > width(indent_of(text[logical.start :]))
+        if not is_further_in and line.said[0] not in ")]}" and can_stop_at(line.start - 1):
+            return line.start
+    return logical.end
+
+
+def piece_of(text, logical, code, places):
+    lines = [*lines_of(text, logical)]
+    return Piece(
+        indent=indent_of(text[logical.start :]),
+        lines=[(position(text, at), position(text, at + len(said)), said) for _, _, at, said in lines],
+        start=position(text, logical.code_start),
+        end=position(text, logical.code_end),
+        code=code,
+        word=re.match(r"\w*", code if places else lines[0].said)[0],
+        places=places,
+    )
+
+
+def pieces_of(text):
+    """Also returns where each comment begins."""
+    text = text.removesuffix("\n") + "\n"
+    pieces, hashes, start, strings = [], [], 0, closed_strings(text)
     while start < len(text):
-        tokens, end = tokens_of_logical_line(text, start)
-        comments = {token.start() for token in tokens if token["comment"]}
-        code_tokens = [token for token in tokens if not token["comment"] and not token["join"]]
-        if not code_tokens and end is not None:
-            hashes += comments
-            start = end + 1
-            continue
-        first, last = (code_tokens[0].start(), code_tokens[-1].end()) if code_tokens else (start, start)
-        code, following = text[first:last], len(text) if end is None else end + 1
-        places = places_for(code) if end is not None else {}
-        indent = indent_of(text[start:following])
-
-        lines = []
-        for row in re.compile("[^\n]+").finditer(text, start, following):
-            said, at = row[0].strip(BLANK), row.start() + len(indent_of(row[0]))
-            if not said or at in comments:
-                continue
-            if said.endswith("\\"):
-                said = row[0].lstrip(BLANK)
-            starts_afresh = width(indent_of(text[row.start() :])) <= width(indent) and said[0] not in ")]}"
-            if lines and not places and starts_afresh and can_stop_at(row.start() - 1):
-                following = row.start()
-                break
-            lines.append((position(at), position(at + len(said)), said))
-            comment = min([each for each in comments if at <= each < row.end()], default=row.end())
-            if len(lines) == 1 and not places and text[at:comment].rstrip(BLANK).endswith(":") and can_stop_at(row.end()):
-                following = row.end() + 1
-                break
-        word = re.match(r"\w*", code if places else lines[0][2])[0]
-        pieces.append(Piece(indent, lines, position(first), position(last), code, word, places))
-        hashes += [each for each in comments if each < following]
-        start = following
-    return pieces, [*map(position, hashes)]
+        logical = logical_line_at(text, start)
+        code = text[logical.code_start : logical.code_end]
+        if code or not logical.is_closed:
+            places = places_for(code) if logical.is_closed else {}
+            if not places:
+                logical = logical._replace(end=end_of_broken(text, logical, strings))
+            pieces.append(piece_of(text, logical, code, places))
+        hashes += [position(text, each) for each in logical.hashes if each < logical.end]
+        start = logical.end
+    return pieces, hashes
 
 
 def comments_of(text, entries):
@@ -152,74 +179,102 @@ def is_branch(piece):
     return bool(piece.places.keys() & {"if branch", "try branch"})
 
 
-def can_continue(statement, branch):
-    code = "\n".join(with_block(piece.code) for piece in [*statement, branch])
-    return not statement[-1].is_broken and parsed(code)
+def is_misindented(piece):
+    """Rule 2. So far, its parent has only the earlier pieces under it."""
+    parent, margin = piece.parent, ""
+    if parent.parent:
+        further_in = [each for each in [*parent.under, piece] if narrow_width(each.indent) > narrow_width(parent.indent)]
+        if piece not in further_in:
+            return True
+        margin = further_in[0].indent
+    return width(piece.indent) != width(margin) or narrow_width(piece.indent) != narrow_width(margin)
 
 
-def nest(pieces, given_up):
-    """Applies the first three rules. `given_up` has the pieces that break the other two."""
-    top = Piece("", [], None, None, "", "", {}, under=[])
-    open_pieces = []
-    for piece in pieces:
-        while open_pieces and width(open_pieces[-1].indent) >= width(piece.indent):
-            open_pieces.pop()
-        parent = open_pieces[-1] if open_pieces else top
-        piece.parent, piece.under, piece.statement = parent, [], []
-        further_in = [each for each in [*parent.under, piece] if parent is top or narrow_width(each.indent) > narrow_width(parent.indent)]
-        margin = further_in[0].indent if further_in and parent is not top else ""
-        is_aligned = piece in further_in and all(measure(piece.indent) == measure(margin) for measure in (width, narrow_width))
-        piece.is_broken = not piece.places or not is_aligned or piece in given_up
-        if is_case(piece):
-            piece.is_broken |= "match" not in parent.places or parent.is_broken
-        elif is_branch(piece):
-            before = parent.under and [*parent.under[-1].statement, parent.under[-1]]
-            piece.is_broken |= not (before and can_continue(before, piece))
-            piece.statement = [] if piece.is_broken else before
-        parent.under.append(piece)
-        if piece.is_broken or piece.code.endswith(":"):
-            open_pieces.append(piece)
-    return top
+def statement_before(piece):
+    """The pieces of the statement that's just before it in its block."""
+    earlier = piece.parent.under
+    return [*earlier[-1].statement, earlier[-1]] if earlier else []
 
 
-def breaks_later_rule(piece):
-    if "match" in piece.places:
-        return any(each.is_broken or not is_case(each) for each in piece.under)
+def continues_nothing(piece):
+    """Rule 3."""
+    if is_case(piece):
+        return "match" not in piece.parent.places or piece.parent.is_broken
+    if not is_branch(piece):
+        return False
+    before = statement_before(piece)
+    if not before or before[-1].is_broken:
+        return True
+    return not parsed("\n".join(with_block(each.code) for each in [*before, piece]))
+
+
+def decorates_nothing(piece):
+    """Rule 4."""
     if "decorator" not in piece.places:
         return False
     siblings = piece.parent.under
-    following = siblings[siblings.index(piece) + 1 :]
-    return not following or following[0].is_broken or not re.match(r"@|(def|class|async[\s\\]+def)\b", following[0].code)
+    later = siblings[siblings.index(piece) + 1 :]
+    return not later or later[0].is_broken or not re.match(r"@|(def|class|async[\s\\]+def)\b", later[0].code)
+
+
+def has_more_than_cases(piece):
+    """Rule 5."""
+    return "match" in piece.places and any(each.is_broken or not is_case(each) for each in piece.under)
+
+
+def nest(pieces, given_up):
+    """Puts each piece under the one that it belongs to, and applies rules 1 to 3. `given_up` has
+    the pieces that break the other two."""
+    top = Piece("", [], None, None, "", "", {}, under=[])
+    parent = top
+    for piece in pieces:
+        while parent is not top and width(parent.indent) >= width(piece.indent):
+            parent = parent.parent
+        piece.parent, piece.under = parent, []
+        piece.is_broken = not piece.places or is_misindented(piece) or continues_nothing(piece) or piece in given_up
+        piece.statement = statement_before(piece) if is_branch(piece) and not piece.is_broken else []
+        parent.under.append(piece)
+        if piece.is_broken or piece.code.endswith(":"):
+            parent = piece
+    return top
 
 
 def tree_of(text):
+    """Rules 4 and 5 look ahead, and breaking a piece can change where the later ones belong. So each
+    time that they break one, what was decided about the later ones is forgotten."""
     pieces, given_up = pieces_of(text)[0], []
     while True:
         top = nest(pieces, given_up)
-        found = next((piece for piece in pieces if not piece.is_broken and breaks_later_rule(piece)), None)
+        unbroken = [piece for piece in pieces if not piece.is_broken]
+        found = next((piece for piece in unbroken if decorates_nothing(piece) or has_more_than_cases(piece)), None)
         if not found:
             return top
         given_up = [piece for piece in given_up if piece.start < found.start] + [found]
 
 
 def own_statements(piece, place):
-    """Returns the statements that are written in a piece, and where they are in the file."""
+    """Returns the start and end in the file of each simple statement that's written in a piece."""
     before = PLACES.get(place, "%s").split("%s")[0]
-    code = (before + piece.code).split("\n")
+    lines = (before + piece.code).split("\n")
 
-    def position(line, offset):
-        column = len(code[line - 1].encode()[:offset].decode()) + 1
-        line -= 1 + before.count("\n")
-        return piece.start[0] + line, column + (piece.start[1] - 1 - len(before.split("\n")[-1])) * (line == 0)
+    def in_file(line, byte_count):
+        offset = sum(len(each) + 1 for each in lines[: line - 1]) + len(lines[line - 1].encode()[:byte_count].decode())
+        return position(piece.code, offset - len(before), piece.start)
 
-    nodes = [node for top in piece.places[place] for node in ast.walk(top) if isinstance(node, ast.stmt) and node.lineno <= len(code)]
-    simple = [node for node in nodes if not hasattr(node, "body") and not hasattr(node, "cases") and node.lineno > before.count("\n")]
-    spans = sorted((position(node.lineno, node.col_offset), position(node.end_lineno, node.end_col_offset)) for node in simple)
-    if not spans:
-        return [], piece.end
-    colon = [token for token in TOKEN.finditer("\n".join(code)) if token[0] == ":"]
-    ends = [position(token.string.count("\n", 0, token.end()) + 1, len(token.string[: token.end()].split("\n")[-1].encode())) for token in colon]
-    return spans, max([end for end in ends if end <= spans[0][0]], default=None)
+    spans = []
+    for node in ast.walk(ast.Module(piece.places[place], [])):
+        is_simple = isinstance(node, ast.stmt) and not hasattr(node, "body") and not hasattr(node, "cases")
+        if is_simple and before.count("\n") < node.lineno <= len(lines):
+            spans.append((in_file(node.lineno, node.col_offset), in_file(node.end_lineno, node.end_col_offset)))
+    return sorted(spans)
+
+
+def end_of_header(piece, statements):
+    """A header ends with the last colon before its own statements, if it has any."""
+    if not statements:
+        return piece.end
+    colons = [position(piece.code, token.end(), piece.start) for token in TOKEN.finditer(piece.code) if token[0] == ":"]
+    return max(end for end in colons if end <= statements[0][0])
 
 
 def entries_of(text):
@@ -240,15 +295,15 @@ def entries_of(text):
             if "decorator" in piece.places:
                 continue
             place = "case" if is_case(piece) else next(name for name in piece.places if name != "case")
-            spans, colon = own_statements(piece, place)
+            spans = own_statements(piece, place)
             node, header = piece.places[place][0], parent
             if place == "case" or is_branch(piece):
                 first = parent if place == "case" else first
-                header = Entry(start, colon, first, is_statement=piece.word == "elif", is_branch=True)
+                header = Entry(start, end_of_header(piece, spans), first, is_statement=piece.word == "elif", is_branch=True)
             elif hasattr(node, "body") or place == "match":
                 kind = type(node).__name__.removeprefix("Async")
-                first = header = Entry(start, colon, parent, kind=KINDS.get(kind, kind.lower()), name=getattr(node, "name", None))
-                first.indent = width(piece.indent)
+                first = header = Entry(start, end_of_header(piece, spans), parent, kind=KINDS.get(kind, kind.lower()))
+                first.name, first.indent = getattr(node, "name", None), width(piece.indent)
             if header is not parent:
                 header.is_empty = not spans and not piece.under
                 entries.append(header)

@@ -1,6 +1,6 @@
 // Finds a file's comments, which Python's tree doesn't have.
 import ./indents { indent_at }
-import ./lines { blank, lines_of }
+import ./lines { lines_of }
 import ./scanner { Scanner }
 import ./source { Span }
 
@@ -26,17 +26,17 @@ pub fn comments_in(text: Str, broken_lines: [Span]) -> List<Comment> {
     }
 
     scanned = scanner.scan(text, line)
-    if scanned.tail == :comment { comments.push(comment_at(text, line, scanned.code_end)) }
+    if scanned.tail == :comment { comments.push(comment_after(text, line, scanned.code)) }
   }
 
   comments
 }
 
-fn comment_at(text: Str, line: Span, hash: Size) -> Comment {
-  written = text[hash..line.end].trim_chars(space_or_tab)
-  is_beside_code = text.bytes.skip(line.start, blank) < hash
+fn comment_after(text: Str, line: Span, code: Span) -> Comment {
+  written = text[code.end..line.end].trim_chars(space_or_tab)
+  is_beside_code = code.start < code.end
   Comment {
-    span: Span { start: hash, end: hash + written.size },
+    span: Span { start: code.end, end: code.end + written.size },
     text: written[1..].trim_chars(space_or_tab),
     indent_width: if is_beside_code { none } else { indent_at(text, line.start).width },
   }

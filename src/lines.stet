@@ -23,8 +23,10 @@ pub data TrimmedLine {
   code: Span,  // without that white space, or any comment or joining backslash
 }
 
-// Returns none if the line is blank or a comment. `code_end` comes from a Scanner.
-pub fn trim_line(text: Str, line: Span, code_end: Size) -> TrimmedLine? {
+// Returns none if the line is blank or a comment. `code` comes from a Scanner.
+pub fn trim_line(text: Str, line: Span, code: Span) -> TrimmedLine? {
+  proved require follows_indentation(text, line, code.start)
+
   // Only white space is left out, or a whole line that begins with a hash.
   claim if result is some(kept) {
     line.start <= kept.text.start
@@ -42,14 +44,20 @@ pub fn trim_line(text: Str, line: Span, code_end: Size) -> TrimmedLine? {
   claim if result is some(kept) and kept.text.end < line.end { text[kept.text.end - 1] != '\\' }
 
   bytes = text.bytes[..line.end]
-  start = bytes.skip(line.start, blank)
-  is_comment = code_end == start and bytes.get(start) == '#'
+  start = code.start
+  is_comment = code.end == start and bytes.get(start) == '#'
   if start == line.end or is_comment { return none }
 
   // White space after a backslash may be the mistake, so it has to be heard.
   var kept = without_blank_end(bytes, start, line.end)
   if bytes[kept.end - 1] == '\\' { kept.end = line.end }
-  TrimmedLine { text: kept, code: without_blank_end(bytes, start, code_end) }
+  TrimmedLine { text: kept, code: without_blank_end(bytes, start, code.end) }
+}
+
+pub spec fn follows_indentation(text: Str, line: Span, offset: Size) -> Bool {
+  line.start <= offset <= line.end <= text.size
+    and every at in line.start..offset { text[at] is ' ' | '\t' | 0x0c }
+    and (offset == line.end or text[offset] is not ' ' | '\t' | 0x0c)
 }
 
 fn without_blank_end(bytes: [u8], start: Size, end: Size) -> Span {

@@ -14,7 +14,7 @@ pub fn logical_line(text: Str, lines: [Span]) -> LogicalLine? {
   for at, line in lines {
     scanned = scanner.scan(text, line)
     if scanned.fault is not none { return none }
-    if trim_line(text, line, scanned.code_end) is some(trimmed) { kept.push(trimmed) }
+    if trim_line(text, line, scanned.code) is some(trimmed) { kept.push(trimmed) }
     if not goes_on(scanner, scanned) { return LogicalLine { line_count: at + 1, kept } }
   }
 

@@ -12,7 +12,7 @@ pub fn broken_logical_line(text: Str, lines: [Span], has_closed_strings: Bool) -
   var scanner = Scanner(), kept = List<TrimmedLine>(), can_stop = false
   for at, line in lines {
     scanned = scanner.scan(text, line)
-    if trim_line(text, line, scanned.code_end) is some(trimmed) {
+    if trim_line(text, line, scanned.code) is some(trimmed) {
       if can_stop and starts_afresh(text, line, lines[0]) {
         return LogicalLine { line_count: at, kept }
       }

@@ -1,5 +1,5 @@
 // Follows Python's strings and brackets from line to line, in a file that may not parse.
-import ./lines { blank }
+import ./lines { blank, follows_indentation }
 import ./source { Span }
 
 // Python refuses brackets that are nested deeper than this.
@@ -19,8 +19,8 @@ pub type Fault =
   | misplaced_symbol  // a backslash that joins nothing, or one bracket too many
   | unclosed_string   // a one-line string. A line that has both faults gets this one
 
-// `code_end` is where the tail begins.
-pub data ScannedLine { code_end: Size, tail: Tail, fault: Fault? }
+// `code` is all that's between the line's indentation and its tail.
+pub data ScannedLine { code: Span, tail: Tail, fault: Fault? }
 
 pub fn Scanner.new() -> Scanner { Scanner {} }
 
@@ -30,8 +30,11 @@ pub fn Scanner.is_in_brackets(self) -> Bool { @brackets > 0 }
 
 // Moves past one line.
 pub fn Scanner.scan(edit self, text: Str, line: Span) -> ScannedLine {
+  claim follows_indentation(text, line, result.code.start)
+
   bytes = text.bytes[..line.end]
-  var at = bytes.skip(line.start, blank), tail = Tail.nothing, has_misplaced_symbol = false
+  start = bytes.skip(line.start, blank)
+  var at = start, tail = Tail.nothing, has_misplaced_symbol = false
   while at < bytes.size {
     if bytes[at] == '\\' and at + 1 == bytes.size {
       tail = :joining_backslash
@@ -49,14 +52,16 @@ pub fn Scanner.scan(edit self, text: Str, line: Span) -> ScannedLine {
     }
   }
 
+  code = Span { start, end: at }
+
   // An unclosed one-line string ends with its line.
   if @closer.size == 1 and tail != :joining_backslash {
     @closer = ""
-    return ScannedLine { code_end: at, tail, fault: Fault.unclosed_string }
+    return ScannedLine { code, tail, fault: Fault.unclosed_string }
   }
 
   fault: Fault? = if has_misplaced_symbol { Fault.misplaced_symbol } else { none }
-  ScannedLine { code_end: at, tail, fault }
+  ScannedLine { code, tail, fault }
 }
 
 // Opens or closes what `rest` begins with. Returns false if Python wouldn't accept that here.

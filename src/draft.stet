@@ -124,10 +124,14 @@ fn Nester.broken(edit self) -> Node {
   @end = piece.lines[piece.lines.size - 1].text.end
   @broken_lines.append(piece.lines.map(line => line.text))
 
-  later_lines = piece.lines[1..].map(line => new_node(:broken_line(line.text), line.text, []))
-  body = later_lines + @block_under(piece)
-  first = piece.lines[0].text
-  new_node(:broken_line(first), Span { start: first.start, end: @end }, body)
+  var first = broken_line(@text, piece.lines[0].text)
+  first.children = piece.lines[1..].map(line => broken_line(@text, line.text)) + @block_under(piece)
+  first.span.end = @end
+  first
+}
+
+fn broken_line(text: Str, line: Span) -> Node {
+  Node { ..new_node(:broken_line, line, []), text: text[line.start..line.end] }
 }
 
 fn new_node(origin: Origin, span: Span, take children: List<Node>) -> Node {

@@ -204,7 +204,7 @@ fn Token.text(self) -> Text {
 }
 
 fn is_on_broken_line(node: Node, offset: Int) -> Bool {
-  (node.origin is :broken_line(line) and line.start <= offset < line.end)
+  (node.origin is :broken_line and node.span.start <= offset < node.span.start + node.text.size)
     or node.children.any(child => is_on_broken_line(child, offset))
 }
 

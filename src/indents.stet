@@ -33,5 +33,5 @@ pub fn indent_of_header(source: Source, header: Size) -> Indent {
 
 // One that's in a string or on a broken line doesn't count.
 fn is_only_backslash(source: Source, line: Span) -> Bool {
-  source.text_in(line).trim() == `\` and source.has_no_code_in(line)
+  source.text[line.start..line.end].trim() == `\` and source.has_no_code_in(line)
 }

@@ -65,8 +65,8 @@ fn add_block(source: Source, nodes: [Node], place: Place, edit entries: List<Ent
   for node in nodes {
     invariant is_nested(entries) and adds_within(old entries, entries, 2 * place.depth)
 
-    entry = if node.origin is :broken_line(line) {
-      broken_entry(source, node, line, place)
+    entry = if node.origin is :broken_line {
+      broken_entry(source, node, place)
     } else {
       statement_entry(source, node, place)
     }
@@ -99,12 +99,13 @@ fn statement_entry(source: Source, node: Node, place: Place) -> Entry {
 }
 
 // A broken line opens a block if anything is under it.
-fn broken_entry(source: Source, node: Node, line: Span, place: Place) -> Entry {
+fn broken_entry(source: Source, node: Node, place: Place) -> Entry {
+  line = Span { start: node.span.start, end: node.span.start + node.text.size }
   Entry {
     role: :broken,
     depth: place.depth,
     parent: place.parent,
-    content: :broken_line(BrokenLine { span: line, text: source.text_in(line) }),
+    content: :broken_line(BrokenLine { span: line, text: node.text }),
     opens: if node.children.is_empty() { none } else { block_of(source, node, "broken", line) },
   }
 }

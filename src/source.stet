@@ -64,8 +64,6 @@ fn blotted(text: Str, strings: [Span]) -> List<u8> {
   code
 }
 
-pub fn Source.text_in(self, span: Span) -> Str { @text[span.start..span.end] }
-
 pub fn Source.line_of(self, offset: Size) -> Int {
   // Counting from 1, it's the last line that starts at or before the offset.
   claim 0 <= result <= @line_starts.size

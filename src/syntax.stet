@@ -6,8 +6,8 @@ import ./source { Source, Span }
 // A draft's blocks can hold two things that Python's can't. Neither has a `kind`.
 pub type Origin =
   | python
-  | broken_line(Span)  // that one line. Its node's span and "body" take in all that's under it
-  | empty_block        // holds a block's place, or an `else` with nothing under it would be lost
+  | broken_line  // its `text` is that line. Its span and its "body" take in all that's under it
+  | empty_block  // holds a block's place, or an `else` with nothing under it would be lost
 
 // Apart from `children` and `origin`, the fields are those of a python.Item.
 pub data Node {

@@ -86,6 +86,8 @@ fn add_block(source: Source, nodes: [Node], place: Place, edit entries: List<Ent
 
 // The entry for a simple statement, or for a compound one's first header.
 fn statement_entry(source: Source, node: Node, place: Place) -> Entry {
+  claim result.role == :statement and result.depth == place.depth and result.parent == place.parent
+
   Place { depth, parent } = place
   word = block_word(node.kind) else {
     term = simple_statement(source, node)
